@@ -1,0 +1,144 @@
+import graph
+import random
+
+fn table_of(gifts: List<List<Cents>>) -> Grid {
+  grid = Grid.of(gifts[0].size, gifts) else panic("the rows are alike")
+  grid.with_totals()
+}
+
+// The models below are written from the spec, and call none of the program's code.
+
+// The figures of a table, row by row, with each row's total after it and the totals' row last.
+fn model_figures(entries: [Cents], width: Int) -> List<Cents> {
+  var figures = List<Cents>(), totals = List.filled<Cents>(width + 1, 0)
+  for row in entries.chunks(width) {
+    for column, figure in row + [row.sum()] {
+      figures.push(figure)
+      totals[column] += figure
+    }
+  }
+
+  figures + totals
+}
+
+// Returns how far the figures moved in all, or none if one isn't on a neighboring multiple.
+fn model_distance(exact: [Cents], rounded: [Cents], unit: Unit) -> Cents? {
+  var distance: Cents = 0
+  for at, figure in rounded {
+    below = exact[at] - exact[at].floor_mod(unit)
+    if figure != below and (below == exact[at] or figure != below + unit) { return none }
+    distance += (figure - exact[at]).abs()
+  }
+
+  distance
+}
+
+// Tries every way to round the entries up or down.
+fn least_distance_of_all(entries: [Cents], width: Int, unit: Unit) -> Cents {
+  exact = model_figures(entries, width)
+  var distances = List<Cents>()
+  for choice in 0..1 << entries.size {
+    rounded = List.filled_by(
+      entries.size,
+      at => (entries[at].floor_div(unit) + ((choice >> at) & 1)) * unit,
+    )
+    if model_distance(exact, model_figures(rounded, width), unit) is some(distance) {
+      distances.push(distance)
+    }
+  }
+
+  distances.min() else panic("the spec says that a rounding exists")
+}
+
+// Asks the graph library. With the totals negated and every figure rounded down, each row and
+// column is short by some units, which the figures that go up have to supply at the least cost.
+fn least_distance_by_library(entries: [Cents], width: Int, unit: Unit) -> Cents {
+  height = entries.size / width
+  source = height + width + 2
+  var edges = List<(Int, Int)>(), capacities = List<u32>(), costs = List<u32>()
+  var short = List.filled(source, 0)
+  for at, figure in model_figures(entries, width) {
+    (row, column) = (at / (width + 1), at % (width + 1))
+    rest =
+      Int((if (row == height) == (column == width) { figure } else { -figure }).floor_mod(unit))
+    if rest == 0 { continue }
+    short[row] += rest
+    short[height + 1 + column] += rest
+    edges.push((row, height + 1 + column))
+    capacities.push(1)
+    costs.push(u32(unit - rest))
+  }
+
+  for line, amount in short {
+    edges.push(if line <= height { (source, line) } else { (line, source + 1) })
+    capacities.push(u32(amount / unit))
+    costs.push(0)
+  }
+
+  network = graph.Network.from_edges(source + 2, edges) else panic("the edges are in range")
+
+  // The figures move as far down in all as they move up.
+  2 * network.min_cost_flow(source, source + 1, capacities, costs, entries.size + source)
+    .cost(costs)
+}
+
+// Rounds the entries, checks the spec's rules, and returns how far the figures moved in all.
+fn checked_distance(entries: [Cents], width: Int, unit: Unit) -> Cents {
+  rounded = round_table(table_of(entries.chunks(width).map(row => copy row)), unit).rows
+  figures = rounded.flat_map(row => row)
+  rounded_entries = rounded[..rounded.size - 1].flat_map(row => row[..width])
+  if figures != model_figures(rounded_entries, width) { panic("the table doesn't add up") }
+  model_distance(model_figures(entries, width), figures, unit) else panic("a figure moved too far")
+}
+
+test "three small gifts that would each round to nothing" {
+  expect round_table(table_of([[300, 400, 350]]), 1000).rows
+    == [[0, 1000, 0, 1000], [0, 1000, 0, 1000]]
+}
+
+test "a total that's on a multiple stays put, as does a zero" {
+  expect round_table(table_of([[600, 0, 700, 700], [0, 0, 2000, 100]]), 1000).rows
+    == [[0, 0, 1000, 1000, 2000], [0, 0, 2000, 0, 2000], [0, 0, 3000, 1000, 4000]]
+}
+
+test "a half goes up, when that adds up" {
+  expect round_table(table_of([[500]]), 1000).rows == [[1000, 1000], [1000, 1000]]
+}
+
+test "every table of 2 by 3 remainders gets its closest rounding" {
+  unit = each(2, 3, 4)
+  for code in 0..unit.pow(6) {
+    entries = List.filled_by(6, at => i128(code / unit.pow(at) % unit))
+    expect checked_distance(entries, 3, unit) == least_distance_of_all(entries, 3, unit)
+  }
+}
+
+type Side = Int where 1 <= it <= 3
+
+test "any amounts and any unit get the closest rounding" (
+  amounts: [Int; 9],
+  height: Side,
+  width: Side,
+  unit: Unit,
+) {
+  entries = amounts[..height * width].map(amount => i128(amount))
+  expect checked_distance(entries, width, unit) == least_distance_of_all(entries, width, unit)
+}
+
+test "the largest amounts and units don't overflow" {
+  (low, high) = (i128(Int.min_value()), i128(Int.max_value()))
+  entries: List<Cents> = [high, high - 1, high / 2, low, high / 3, high, high / 2, low / 3, high]
+  unit = each(1, Int.max_value() / 5, Int.max_value())
+  expect checked_distance(entries, 3, unit) == least_distance_of_all(entries, 3, unit)
+}
+
+test "larger tables move as little as the graph library says they can" {
+  var rng = random.new(u64(each(0..10)))
+  unit = each(2, 7, 100_000)  // The small units make many ties.
+  (height, width) = (1 + rng.below(30), 1 + rng.below(30))
+  entries = List.filled_by(height * width, _ => {
+    i128(if rng.below(3) == 0 { 0 } else { rng.below(9 * unit) - unit })
+  })
+
+  expect checked_distance(entries, width, unit) == least_distance_by_library(entries, width, unit)
+}
