@@ -1,0 +1,93 @@
+// Reads the editor's CSV file, which has a row for each class and a column for each fund.
+import csv
+import unicode
+import ./grid { Grid }
+import ./money { Cents }
+
+pub data Sheet {
+  corner: Text,  // the heading above the classes
+  classes: List<Text>,
+  funds: List<Text>,
+  gifts: Grid,
+} where classes.size == gifts.height, funds.size == gifts.width
+
+pub data Problem { line: Int?, message: Text }
+
+Problem is Shown {
+  fn text(self) -> Text {
+    if @line is some(line) { "line {line}: {@message}" } else { @message }
+  }
+}
+
+// A row or column of totals would be counted as more gifts, so these names are refused.
+const names_of_totals: List<Text> = [
+  "total", "totals", "grand total", "subtotal", "sum", "all classes", "all funds",
+]
+
+// A row that isn't blank, with the spaces around its cells removed.
+data Row { line: Int, cells: List<Text> } where cells.size > 0
+
+pub fn read(text: Str) -> Sheet {
+  rows = read_rows(text)
+  header = rows.first() else fail Problem { line: none, message: "the table is empty" }
+  funds = header.cells[1..]
+  if funds.is_empty() {
+    fail header.problem("expected a heading and then the funds, with commas between")
+  }
+
+  var fund_keys = Set<Text>()
+  for fund in funds { header.check_name("fund", fund, edit fund_keys) }
+
+  if rows.size == 1 { fail header.problem("there are no classes below the funds") }
+  var class_keys = Set<Text>(), classes = List<Text>(), amounts = List<List<Cents>>()
+  for row in rows[1..] {
+    row.check_name("class", row.cells[0], edit class_keys)
+    classes.push(row.cells[0])
+    amounts.push(row.amounts(funds))
+  }
+
+  gifts = Grid.of(funds.size, amounts) else panic("each row has an amount for each fund")
+  Sheet { corner: header.cells[0], classes, funds, gifts }
+}
+
+fn read_rows(text: Str) -> List<Row> {
+  var reader = csv.reader(text, ','), rows = List<Row>()
+  loop {
+    has_row = reader.next() catch e {
+      fail Problem { line: e.line, message: e.kind.message().text() }
+    }
+
+    if not has_row { return rows }
+    cells = reader.row.map(cell => copy unicode.trim(cell))
+    if cells.any(cell => not cell.is_empty()) { rows.push(Row { line: reader.line, cells }) }
+  }
+}
+
+fn Row.problem(self, message: Str) -> Problem { Problem { line: @line, message } }
+
+fn Row.check_name(self, kind: Str, name: Str, edit seen: Set<Text>) {
+  key = unicode.name_key(name)
+  if key.is_empty() { fail @problem("a {kind} has no name") }
+  if names_of_totals.has(key) {
+    fail @problem("leave out \"{name}\", since the totals are worked out for you")
+  }
+
+  if not seen.add(key) { fail @problem("the {kind} \"{name}\" appears twice") }
+}
+
+fn Row.amounts(self, funds: [Text]) -> List<Cents> {
+  cells = @cells[1..]
+  if cells.size != funds.size {
+    hint = if cells.size > funds.size { " (an amount with a comma needs quotes)" } else { "" }
+    fail @problem(
+      "expected {funds.size.with_noun("amount", "amounts")}, but found {cells.size}{hint}"
+    )
+  }
+
+  List.filled_by(cells.size, at => {
+    if cells[at].is_empty() { return 0 }
+    i128(money.read(cells[at]) catch e {
+      fail @problem("\"{cells[at]}\" under {funds[at]} {e.reason}")
+    })
+  })
+}
