@@ -1,0 +1,58 @@
+// Lays out the rounded table, and a second table of how far each figure moved.
+import unicode
+import ./grid { Grid }
+import ./money { Cents, Unit }
+import ./rounding
+import ./sheet { Sheet }
+
+data Section { title: Text, rows: List<List<Text>> }
+
+pub type Report { sections: List<Section>, summary: Text }
+
+pub fn Report.of(sheet: Sheet, unit: Unit) -> Report {
+  exact = sheet.gifts.with_totals()
+  rounded = rounding.round_table(exact, unit)
+  moves = Grid.filled_by(exact.height, exact.width, (row, column) => {
+    rounded.rows[row][column] - exact.rows[row][column]
+  })
+
+  published = Section {
+    title: "Gifts in dollars, rounded to multiples of ${money.in_unit(unit, unit)}",
+    rows: labeled(sheet, rounded, amount => money.in_unit(amount, unit)),
+  }
+
+  moved = Section {
+    title: "How far each figure moved, in dollars (rounded minus exact)",
+    rows: labeled(sheet, moves, money.as_change),
+  }
+
+  Report { sections: [published, moved], summary: summary_of(moves) }
+}
+
+// Writes out a table that has totals, with the funds above it and the classes beside it.
+fn labeled(sheet: Sheet, table: Grid, write: fn(Cents) -> Text) -> List<List<Text>> {
+  var rows: List<List<Text>> = [[sheet.corner] + sheet.funds + ["Total"]]
+  for row, label in sheet.classes + ["Total"] { rows.push([label] + table.rows[row].map(write)) }
+  rows
+}
+
+fn summary_of(moves: Grid) -> Text {
+  distances = moves.rows.flat_map(row => row.map(move => move.abs()))
+  largest = distances.max() else panic("a table has a grand total")
+  "The figures moved ${money.with_cents(distances.sum())} in all, and the largest move was ${money.with_cents(largest)}."
+}
+
+pub fn Report.text(self) -> Text {
+  var text = ""
+  for section in @sections {
+    alignments = List.filled_by<unicode.Align>(section.rows[0].size, column => if column == 0 {
+      :left
+    } else {
+      :right
+    })
+
+    text.add("{section.title}\n\n{unicode.format_table(section.rows, alignments)}\n")
+  }
+
+  "{text}{@summary}\n"
+}

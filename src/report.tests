@@ -1,0 +1,33 @@
+fn report_on(csv_text: Str, unit: Unit) -> Report { Report.of(sheet.read(csv_text), unit) }
+
+test "the report has the rounded table, the moves and a summary" {
+  expect report_on("Class,Library,Arts\n1975,1400,2450.25\n1976,0,300\n", 100_000).text() == """
+    Gifts in dollars, rounded to multiples of $1,000
+
+    Class  Library   Arts  Total
+    1975     1,000  3,000  4,000
+    1976         0      0      0
+    Total    1,000  3,000  4,000
+
+    How far each figure moved, in dollars (rounded minus exact)
+
+    Class  Library     Arts    Total
+    1975   -400.00  +549.75  +149.75
+    1976      0.00  -300.00  -300.00
+    Total  -400.00  +249.75  -150.25
+
+    The figures moved $2,499.50 in all, and the largest move was $549.75.
+
+    """
+}
+
+test "a unit that isn't whole dollars is printed with its cents" {
+  published = report_on("Class,Arts\n1975,-1.30\n", 25).sections[0]
+  expect published.title == "Gifts in dollars, rounded to multiples of $0.25"
+  expect published.rows[1] == ["1975", "-1.25", "-1.25"]
+}
+
+test "a name can't break the layout or control the terminal" {
+  lines = report_on("Class,\"A\nB\"\n\u{1b}[2J,1\n", 100).text().lines().map(line => copy line)
+  expect lines[2..4] == ["Class  A\u{fffd}B  Total", "\u{fffd}[2J     1      1"]
+}
