@@ -15,7 +15,7 @@ pub fn balance(exact: Grid, unit: Unit) -> Balance {
   var moves = Moves.to_nearest(exact, unit)
   var prices = List.filled<Cents>(moves.line_count(), 0)
   for line in 0..prices.size {
-    while moves.surplus(line) > 0 {
+    while moves.surpluses[line] > 0 {
       found = search.find_shortfall(moves, prices, line)
       prices = repriced(prices, found)
       flip_along_route(edit moves, found)

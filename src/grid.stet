@@ -21,6 +21,12 @@ pub fn Grid.of(width: Size, take rows: List<List<Cents>>) -> Grid? {
 
 pub fn Grid.set(edit self, row: Int, column: Int, amount: Cents) { @rows[row][column] = amount }
 
+pub fn Grid.row_sums(self) -> List<Cents> { @rows.map(row => row.sum()) }
+
+pub fn Grid.column_sums(self) -> List<Cents> {
+  List.filled_by(@width, column => @rows.sum(row => row[column]))
+}
+
 // Adds a last column of row totals and a last row of column totals, which meet in the grand total.
 pub fn Grid.with_totals(self) -> Grid {
   var rows = @rows.map(row => row + [row.sum()])

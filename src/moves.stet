@@ -6,7 +6,11 @@
 import ./grid { Grid }
 import ./money { Cents, Unit }
 
-pub data Moves { grid: Grid, unit: Unit }
+pub data Moves {
+  grid: Grid,
+  unit: Unit,
+  surpluses: List<Cents>,  // how much more flows out of each line than into it
+}
 
 // The moves that round each figure by itself.
 pub fn Moves.to_nearest(exact: Grid, unit: Unit) -> Moves {
@@ -14,7 +18,8 @@ pub fn Moves.to_nearest(exact: Grid, unit: Unit) -> Moves {
     money.nearest_multiple(exact.rows[row][column], unit) - exact.rows[row][column]
   })
 
-  Moves { grid, unit }
+  surpluses = grid.row_sums() + grid.column_sums().map(sum => -sum)
+  Moves { grid, unit, surpluses }
 }
 
 pub fn Moves.line_count(self) -> Int { @grid.height + @grid.width }
@@ -25,13 +30,6 @@ pub fn Moves.flow(self, from: Int, to: Int) -> Cents {
   if from < height and to >= height { return @grid.rows[from][to - height] }
   if from >= height and to < height { return -@grid.rows[to][from - height] }
   0
-}
-
-// How much more flows out of a line than into it.
-pub fn Moves.surplus(self, line: Int) -> Cents {
-  var total: Cents = 0
-  for other in 0..@line_count() { total += @flow(line, other) }
-  total
 }
 
 // Rounds the figure where two lines cross the other way, which passes one unit of surplus from the
@@ -46,6 +44,9 @@ pub fn Moves.flip(edit self, from: Int, to: Int) {
   } else {
     @grid.set(to, from - height, -flow)
   }
+
+  @surpluses[from] -= @unit
+  @surpluses[to] += @unit
 }
 
 // How much farther from its true value a flip would leave the figure. It's negative if the figure

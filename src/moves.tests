@@ -4,13 +4,9 @@ fn sample() -> Moves {
   Moves.to_nearest(exact, 10)
 }
 
-fn surpluses(moves: Moves) -> List<Cents> {
-  List.filled_by(moves.line_count(), line => moves.surplus(line))
-}
-
 test "rounding each figure by itself leaves surpluses" {
   expect sample().grid.rows == [[4, 3, 3], [-4, 0, 4]]
-  expect surpluses(sample()) == [10, 0, 0, -3, -7]
+  expect sample().surpluses == [10, 0, 0, -3, -7]
 }
 
 test "a flip rounds one figure the other way, and passes on one unit" {
@@ -18,7 +14,7 @@ test "a flip rounds one figure the other way, and passes on one unit" {
   expect moves.flip_cost(0, 2) == 2
   moves.flip(0, 2)
   expect moves.grid.rows == [[-6, 3, 3], [-4, 0, 4]]
-  expect surpluses(moves) == [0, 0, 10, -3, -7]
+  expect moves.surpluses == [0, 0, 10, -3, -7]
 
   expect moves.flip_cost(2, 0) == -2
   moves.flip(2, 0)

@@ -22,9 +22,10 @@ pub fn net_cost(moves: Moves, prices: [Cents], from: Int, to: Int) -> Cents {
 // Searches from `start`, which has a surplus, until `line` is a line with a shortfall.
 pub fn find_shortfall(moves: Moves, prices: [Cents], start: Int) -> Search {
   var search = Search.starting_at(start, moves.line_count())
-  while moves.surplus(search.line) >= 0 {
+  while moves.surpluses[search.line] >= 0 {
     search.settle(moves, prices)
-    search.line = search.cheapest_unsettled() else panic("a surplus always leads to a shortfall")
+    search.line =
+      search.cheapest_unsettled(moves) else panic("a surplus always leads to a shortfall")
   }
 
   search
@@ -50,16 +51,20 @@ fn Search.settle(edit self, moves: Moves, prices: [Cents]) {
   }
 }
 
-// A tie goes to the first line, so the answer is the same on every run.
-fn Search.cheapest_unsettled(self) -> Int? {
+// A tie goes to the line that's shortest of flow, which ends the search early in a table of many
+// equal gifts. After that it goes to the first line, so the answer is the same on every run.
+fn Search.cheapest_unsettled(self, moves: Moves) -> Int? {
   var cheapest: Int? = none, lowest: Cents = 0
   for line in 0..@routes.size {
-    if not @is_settled[line]
-        and @routes[line] is some(route)
-        and (cheapest is none or route.cost < lowest) {
-      cheapest = line
-      lowest = route.cost
+    if @is_settled[line] { continue }
+    route = @routes[line] else continue
+    if cheapest is some(best)
+        and (lowest, moves.surpluses[best]) <= (route.cost, moves.surpluses[line]) {
+      continue
     }
+
+    cheapest = line
+    lowest = route.cost
   }
 
   cheapest
