@@ -1,6 +1,8 @@
 // A rectangle of amounts, and its totals.
 import ./money { Cents }
 
+part proofs/grid
+
 pub type Grid {
   pub readonly height: Size,
   pub readonly width: Size,
@@ -8,7 +10,35 @@ pub type Grid {
 }
   claim @rows.size == @height, every row in @rows { row.size == @width }
 
+pub spec fn Grid.at(self, row: Int, column: Int) -> Int {
+  if 0 <= row < @height and 0 <= column < @width { @rows[row][column] } else { 0 }
+}
+
+// The sum of the first `count` amounts in a row.
+pub spec fn Grid.sum_across(self, row: Int, count: Int) -> Int {
+  range_list(0, count).sum(column => @at(row, column))
+}
+
+// The sum of the first `count` amounts in a column.
+pub spec fn Grid.sum_down(self, column: Int, count: Int) -> Int {
+  range_list(0, count).sum(row => @at(row, column))
+}
+
+// Each row and column ends in its total. That includes the last row and the last column, so both
+// sets of totals add up to the grand total.
+pub spec fn Grid.adds_up(self) -> Bool {
+  @height > 0
+    and @width > 0
+    and (every row in 0..@height { @sum_across(row, @width - 1) == @at(row, @width - 1) })
+    and (every column in 0..@width { @sum_down(column, @height - 1) == @at(@height - 1, column) })
+}
+
 pub inline fn Grid.filled_by(height: Size, width: Size, amount: fn(Int, Int) -> Cents) -> Grid {
+  claim result.height == height, result.width == width
+  claim every row in 0..height {
+    every column in 0..width { result.at(row, column) == amount(row, column) }
+  }
+
   rows = List.filled_by(height, row => List.filled_by(width, column => amount(row, column)))
   Grid { height, width, rows }
 }
@@ -19,20 +49,64 @@ pub fn Grid.of(width: Size, take rows: List<List<Cents>>) -> Grid? {
   Grid { height: rows.size, width, rows }
 }
 
-pub fn Grid.set(edit self, row: Int, column: Int, amount: Cents) { @rows[row][column] = amount }
+pub fn Grid.set(edit self, row: Int, column: Int, amount: Cents) {
+  require 0 <= row < @height, 0 <= column < @width
+  claim @height == old @height, @width == old @width
+  claim every r in 0..@height {
+    every c in 0..@width {
+      @at(r, c) == if r == row and c == column { amount } else { (old self).at(r, c) }
+    }
+  }
 
-pub fn Grid.row_sums(self) -> List<Cents> { @rows.map(row => row.sum()) }
+  claim every r in 0..@height {
+    @sum_across(r, @width)
+      == (old self).sum_across(r, @width)
+        + if r == row { amount - (old self).at(row, column) } else { 0 }
+  }
+
+  claim every c in 0..@width {
+    @sum_down(c, @height)
+      == (old self).sum_down(c, @height)
+        + if c == column { amount - (old self).at(row, column) } else { 0 }
+  }
+
+  @rows[row][column] = amount
+}
+
+pub fn Grid.row_sums(self) -> List<Cents> {
+  claim result.size == @height, every row in 0..@height { result[row] == @sum_across(row, @width) }
+
+  @rows.map(row => row.sum())
+}
 
 pub fn Grid.column_sums(self) -> List<Cents> {
+  claim result.size == @width,
+    every column in 0..@width { result[column] == @sum_down(column, @height) }
+
   List.filled_by(@width, column => @rows.sum(row => row[column]))
 }
 
 // Adds a last column of row totals and a last row of column totals, which meet in the grand total.
 pub fn Grid.with_totals(self) -> Grid {
-  var rows = @rows.map(row => row + [row.sum()])
-  totals = List.filled_by(@width + 1, column => rows.sum(row => row[column]))
-  rows.push(totals)
-  Grid { height: @height + 1, width: @width + 1, rows }
+  claim result.height == @height + 1, result.width == @width + 1, result.adds_up()
+  claim every row in 0..@height {
+    every column in 0..@width { result.at(row, column) == @at(row, column) }
+  }
+
+  across = @row_sums()
+  down = @column_sums()
+  grand_total = across.sum()
+  table = Grid.filled_by(@height + 1, @width + 1, (row, column) => {
+    if row < @height {
+      if column < @width { @rows[row][column] } else { across[row] }
+    } else {
+      if column < @width { down[column] } else { grand_total }
+    }
+  })
+
+  prove grand_total == range_list(0, @height).sum(row => @sum_across(row, @width))
+  proof totals_add_up(self, table)
+  table
 }
 
 test "totals are added down the side and along the bottom" {
