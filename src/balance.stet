@@ -3,26 +3,34 @@
 //
 // This is a minimum-cost flow, found by successive shortest paths. It starts from each figure's
 // nearest multiple, and then carries one unit of surplus at a time to a line with a shortfall.
-import ./grid { Grid }
-import ./money { Cents, Unit }
-import ./moves { Moves }
+import ./grid
+import ./money { Cents }
+import ./moves { Moves, passed_a_unit }
 import ./search { Search }
 
-// The prices are such that no flip has a negative net cost.
-pub data Balance { moves: Moves, prices: List<Cents> }
+part proofs/balance
 
-pub fn balance(exact: Grid, unit: Unit) -> Balance {
-  var moves = Moves.to_nearest(exact, unit)
+pub fn balance(edit moves: Moves) {
+  claim moves.exact == old moves.exact, moves.unit == old moves.unit
+  claim moves.grid.lines_sum_to_zero()
+
   var prices = List.filled<Cents>(moves.line_count(), 0)
-  for line in 0..prices.size {
+  for line in 0..moves.line_count() {
+    invariant moves.exact == old moves.exact, moves.unit == old moves.unit
+    invariant every done in 0..line { moves.surpluses[done] <= 0 }
+
     while moves.surpluses[line] > 0 {
+      invariant moves.exact == old moves.exact, moves.unit == old moves.unit
+      invariant every done in 0..line { moves.surpluses[done] <= 0 }
+
       found = search.find_shortfall(moves, prices, line)
+      prove moves.surpluses[found.line] <= -moves.unit
       prices = repriced(prices, found)
       flip_along_route(edit moves, found)
     }
   }
 
-  Balance { moves, prices }
+  proof no_surplus_means_no_shortfall(moves)
 }
 
 // Lowers the prices of the settled lines until the route that was found has no net cost. Then
@@ -39,8 +47,16 @@ fn repriced(prices: [Cents], found: Search) -> List<Cents> {
 }
 
 fn flip_along_route(edit moves: Moves, found: Search) {
+  proved require found.is_tree(moves)
+  claim moves.exact == old moves.exact, moves.unit == old moves.unit
+  claim passed_a_unit(old moves, moves, found.start, found.line)
+
   var line = found.line
   while found.route(line).flips > 0 {
+    invariant moves.exact == old moves.exact, moves.unit == old moves.unit
+    invariant 0 <= line < found.routes.size, found.routes[line] is not none
+    invariant passed_a_unit(old moves, moves, line, found.line)
+
     previous = found.route(line).previous
     moves.flip(previous, line)
     line = previous

@@ -1,6 +1,11 @@
+import ./grid { Grid }
+import ./money { Unit }
+
 fn moves_for(rows: List<List<Cents>>, unit: Unit) -> List<List<Cents>> {
   exact = Grid.of(rows[0].size, rows) else panic("the rows are alike")
-  balance(exact, unit).moves.grid.rows
+  var moves = Moves.to_nearest(exact, unit)
+  balance(edit moves)
+  moves.grid.rows
 }
 
 test "a grid whose nearest multiples add up keeps them" {

@@ -33,6 +33,11 @@ pub spec fn Grid.adds_up(self) -> Bool {
     and (every column in 0..@width { @sum_down(column, @height - 1) == @at(@height - 1, column) })
 }
 
+pub spec fn Grid.lines_sum_to_zero(self) -> Bool {
+  (every row in 0..@height { @sum_across(row, @width) == 0 })
+    and (every column in 0..@width { @sum_down(column, @height) == 0 })
+}
+
 pub inline fn Grid.filled_by(height: Size, width: Size, amount: fn(Int, Int) -> Cents) -> Grid {
   claim result.height == height, result.width == width
   claim every row in 0..height {
@@ -71,6 +76,33 @@ pub fn Grid.set(edit self, row: Int, column: Int, amount: Cents) {
   }
 
   @rows[row][column] = amount
+}
+
+pub fn Grid.plus(self, other: Grid) -> Grid {
+  require other.height == @height, other.width == @width
+  claim result.height == @height, result.width == @width
+  claim every row in 0..@height {
+    every column in 0..@width {
+      result.at(row, column) == @at(row, column) + other.at(row, column)
+    }
+  }
+
+  claim if @lines_sum_to_zero() and other.lines_sum_to_zero() { result.lines_sum_to_zero() }
+
+  sum = Grid.filled_by(
+    @height,
+    @width,
+    (row, column) => @rows[row][column] + other.rows[row][column],
+  )
+  prove every row in 0..@height {
+    sum.sum_across(row, @width) == @sum_across(row, @width) + other.sum_across(row, @width)
+  }
+
+  prove every column in 0..@width {
+    sum.sum_down(column, @height) == @sum_down(column, @height) + other.sum_down(column, @height)
+  }
+
+  sum
 }
 
 pub fn Grid.row_sums(self) -> List<Cents> {

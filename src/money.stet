@@ -7,8 +7,15 @@ pub type Cents = i128
 // What the figures are rounded to, in cents.
 pub type Unit = Int where it >= 1
 
+// `rounded` is the multiple of `unit` just above or just below `exact`.
+pub spec fn is_neighbor(rounded: Int, exact: Int, unit: Int) -> Bool {
+  unit > 0 and rounded % unit == 0 and exact - unit < rounded < exact + unit
+}
+
 // Returns the multiple of `unit` that's nearest to `amount`. A half goes away from zero.
 pub fn nearest_multiple(amount: Cents, unit: Unit) -> Cents {
+  claim is_neighbor(result, amount, unit), -unit <= 2 * (result - amount) <= unit
+
   below = amount.floor_div(unit) * unit
   twice_the_rest = 2 * (amount - below)
   if twice_the_rest > unit or (twice_the_rest == unit and amount > 0) {

@@ -6,26 +6,68 @@
 import ./grid { Grid }
 import ./money { Cents, Unit }
 
-pub data Moves {
-  grid: Grid,
-  unit: Unit,
-  surpluses: List<Cents>,  // how much more flows out of each line than into it
+part proofs/moves
+
+pub type Moves {
+  pub readonly exact: ProofOnly<Grid>,
+  pub readonly grid: Grid,
+  pub readonly unit: Unit,
+  pub readonly surpluses: List<Cents>,  // how much more flows out of each line than into it
+}
+  claim are_to_neighbors(@grid, @exact, @unit)
+  claim are_surpluses(@surpluses, @grid)
+  claim every surplus in @surpluses { surplus % @unit == 0 }
+
+// Each move takes its figure to the multiple just above or just below it.
+pub spec fn are_to_neighbors(moves: Grid, exact: Grid, unit: Int) -> Bool {
+  moves.height == exact.height and moves.width == exact.width and every row in 0..exact.height {
+    every column in 0..exact.width {
+      money.is_neighbor(exact.at(row, column) + moves.at(row, column), exact.at(row, column), unit)
+    }
+  }
+}
+
+pub spec fn are_surpluses(surpluses: [Cents], moves: Grid) -> Bool {
+  surpluses.size == moves.height + moves.width
+    and (every row in 0..moves.height { surpluses[row] == moves.sum_across(row, moves.width) })
+    and (every column in 0..moves.width {
+      surpluses[moves.height + column] == -moves.sum_down(column, moves.height)
+    })
+}
+
+// One unit of surplus has gone from one line to another, and the other lines' are as they were.
+pub spec fn passed_a_unit(before: Moves, after: Moves, from: Int, to: Int) -> Bool {
+  after.surpluses.size == before.surpluses.size and every line in 0..before.surpluses.size {
+    after.surpluses[line]
+      == before.surpluses[line]
+        - (if line == from { before.unit } else { 0 })
+        + (if line == to { before.unit } else { 0 })
+  }
 }
 
 // The moves that round each figure by itself.
 pub fn Moves.to_nearest(exact: Grid, unit: Unit) -> Moves {
+  proved require exact.lines_sum_to_zero()
+  claim result.exact == exact, result.unit == unit
+
   grid = Grid.filled_by(exact.height, exact.width, (row, column) => {
     money.nearest_multiple(exact.rows[row][column], unit) - exact.rows[row][column]
   })
 
   surpluses = grid.row_sums() + grid.column_sums().map(sum => -sum)
-  Moves { grid, unit, surpluses }
+  prove are_to_neighbors(grid, exact, unit)
+  prove are_surpluses(surpluses, grid)
+  proof surpluses_are_multiples(surpluses, grid, exact, unit)
+  Moves { exact: proof_only(exact), grid, unit, surpluses }
 }
 
-pub fn Moves.line_count(self) -> Int { @grid.height + @grid.width }
+pub fn Moves.line_count(self) -> Int { @surpluses.size }
 
 // The flow from one line to another, which is 0 if they don't cross.
 pub fn Moves.flow(self, from: Int, to: Int) -> Cents {
+  require 0 <= from < @line_count(), 0 <= to < @line_count()
+  claim -@unit < result < @unit
+
   height = @grid.height
   if from < height and to >= height { return @grid.rows[from][to - height] }
   if from >= height and to < height { return -@grid.rows[to][from - height] }
@@ -35,7 +77,8 @@ pub fn Moves.flow(self, from: Int, to: Int) -> Cents {
 // Rounds the figure where two lines cross the other way, which passes one unit of surplus from the
 // first to the second. A figure that's on a multiple has no flow, so it can never be flipped.
 pub fn Moves.flip(edit self, from: Int, to: Int) {
-  require @flow(from, to) > 0
+  require 0 <= from < @line_count(), 0 <= to < @line_count(), @flow(from, to) > 0
+  claim @exact == old @exact, @unit == old @unit, passed_a_unit(old self, self, from, to)
 
   height = @grid.height
   flow = @flow(from, to) - @unit

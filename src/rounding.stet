@@ -2,20 +2,83 @@
 import ./balance
 import ./grid { Grid }
 import ./money { Cents, Unit }
+import ./moves { Moves }
 
-pub fn round_table(exact: Grid, unit: Unit) -> Grid {
-  signed = Grid.filled_by(exact.height, exact.width, (row, column) => {
-    with_sign(exact, row, column, exact.rows[row][column])
-  })
+part proofs/rounding
 
-  balanced = balance.balance(signed, unit)
-  Grid.filled_by(exact.height, exact.width, (row, column) => {
-    exact.rows[row][column] + with_sign(exact, row, column, balanced.moves.grid.rows[row][column])
-  })
+// The spec's rules: each figure is on the multiple just above or below it, and the table adds up.
+pub spec fn is_rounding(rounded: Grid, exact: Grid, unit: Int) -> Bool {
+  rounded.height == exact.height
+    and rounded.width == exact.width
+    and rounded.adds_up()
+    and every row in 0..exact.height {
+      every column in 0..exact.width {
+        money.is_neighbor(rounded.at(row, column), exact.at(row, column), unit)
+      }
+    }
 }
 
-// Negates the row and column totals, but not the grand total. Every row and column then adds up to
-// zero, so totals can be rounded like any other figure.
-fn with_sign(table: Grid, row: Int, column: Int, amount: Cents) -> Cents {
-  if (row == table.height - 1) == (column == table.width - 1) { amount } else { -amount }
+pub fn round_table(exact: Grid, unit: Unit) -> Grid {
+  proved require exact.adds_up()
+  claim is_rounding(result, exact, unit)
+
+  // A round figure is never changed, so a class that gave nothing is never shown as giving.
+  claim every row in 0..exact.height {
+    every column in 0..exact.width {
+      if exact.at(row, column) % unit == 0 { result.at(row, column) == exact.at(row, column) }
+    }
+  }
+
+  // A gift is never shown as a loss.
+  claim every row in 0..exact.height {
+    every column in 0..exact.width {
+      if exact.at(row, column) >= 0 { result.at(row, column) >= 0 }
+    }
+  }
+
+  signed = with_totals_negated(exact)
+  var moves = Moves.to_nearest(signed, unit)
+  balance.balance(edit moves)
+  signed_result = signed.plus(moves.grid)
+  rounded = with_totals_negated(signed_result)
+  prove every row in 0..exact.height {
+    every column in 0..exact.width {
+      money.is_neighbor(rounded.at(row, column), exact.at(row, column), unit)
+    }
+  } by {
+    negated_neighbor(signed_result.at(row, column), signed.at(row, column), unit)
+  }
+
+  rounded
+}
+
+// The row and column totals have the opposite sign, and the entries and the grand total don't.
+spec fn has_totals_negated(signed: Grid, table: Grid) -> Bool {
+  signed.height == table.height and signed.width == table.width and every row in 0..table.height {
+    every column in 0..table.width {
+      signed.at(row, column)
+        == if (row == table.height - 1) == (column == table.width - 1) {
+          table.at(row, column)
+        } else {
+          -table.at(row, column)
+        }
+    }
+  }
+}
+
+// A table adds up just when this makes every row and column sum to zero, so its totals can be
+// rounded like any other figure. Doing it twice gives the table back.
+fn with_totals_negated(table: Grid) -> Grid {
+  claim has_totals_negated(result, table)
+  claim if table.adds_up() { result.lines_sum_to_zero() }
+  claim if table.lines_sum_to_zero() and table.height > 0 and table.width > 0 { result.adds_up() }
+
+  signed = Grid.filled_by(table.height, table.width, (row, column) => {
+    amount = table.rows[row][column]
+    if (row == table.height - 1) == (column == table.width - 1) { amount } else { -amount }
+  })
+
+  proof adds_up_as_sums_of_zero(signed, table)
+  proof adds_up_as_sums_of_zero(table, signed)
+  signed
 }

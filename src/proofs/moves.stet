@@ -1,0 +1,38 @@
+part of moves
+
+proof fn multiples_add(a: Int, b: Int, unit: Int) {
+  require unit > 0, a % unit == 0, b % unit == 0
+  claim (a + b) % unit == 0, (a - b) % unit == 0
+}
+
+proof fn sum_of_multiples(count: Int, term: fn(Int) -> Int, unit: Int) {
+  require unit > 0, every at in 0..count { term(at) % unit == 0 }
+  claim range_list(0, count).sum(term) % unit == 0
+  decreases count
+
+  if count > 0 {
+    sum_of_multiples(count - 1, term, unit)
+    multiples_add(range_list(0, count - 1).sum(term), term(count - 1), unit)
+  }
+}
+
+// A line's exact figures sum to zero, so its moves have the same sum as its rounded figures.
+proof fn surpluses_are_multiples(surpluses: [Cents], moves: Grid, exact: Grid, unit: Int) {
+  require unit > 0, exact.lines_sum_to_zero()
+  require are_to_neighbors(moves, exact, unit), are_surpluses(surpluses, moves)
+  claim every surplus in surpluses { surplus % unit == 0 }
+
+  prove every row in 0..moves.height { surpluses[row] % unit == 0 } by {
+    sum_of_multiples(moves.width, column => exact.at(row, column) + moves.at(row, column), unit)
+    prove range_list(0, moves.width).sum(column => exact.at(row, column) + moves.at(row, column))
+      == surpluses[row]
+  }
+
+  prove every line in moves.height..surpluses.size { surpluses[line] % unit == 0 } by {
+    spec column = line - moves.height
+    sum_of_multiples(moves.height, row => exact.at(row, column) + moves.at(row, column), unit)
+    prove range_list(0, moves.height).sum(row => exact.at(row, column) + moves.at(row, column))
+      == -surpluses[line]
+    multiples_add(0, -surpluses[line], unit)
+  }
+}
