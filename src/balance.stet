@@ -10,32 +10,40 @@ import ./search { Search }
 
 part proofs/balance
 
-pub fn balance(edit moves: Moves) {
+// Returns the prices that show that no other balanced rounding is closer.
+pub fn balance(edit moves: Moves) -> ProofOnly<List<Cents>> {
+  proved require moves.are_nearest()
   claim moves.exact == old moves.exact, moves.unit == old moves.unit
-  claim moves.grid.lines_sum_to_zero()
+  claim moves.grid.lines_sum_to_zero(), moves.is_priced_by(result)
 
   var prices = List.filled<Cents>(moves.line_count(), 0)
   for line in 0..moves.line_count() {
     invariant moves.exact == old moves.exact, moves.unit == old moves.unit
+    invariant moves.is_priced_by(prices)
     invariant every done in 0..line { moves.surpluses[done] <= 0 }
 
     while moves.surpluses[line] > 0 {
       invariant moves.exact == old moves.exact, moves.unit == old moves.unit
+      invariant moves.is_priced_by(prices)
       invariant every done in 0..line { moves.surpluses[done] <= 0 }
 
       found = search.find_shortfall(moves, prices, line)
       prove moves.surpluses[found.line] <= -moves.unit
-      prices = repriced(prices, found)
-      flip_along_route(edit moves, found)
+      prices = repriced(prices, found, proof_only(moves))
+      flip_along_route(edit moves, found, proof_only(prices))
     }
   }
 
   proof no_surplus_means_no_shortfall(moves)
+  proof_only(prices)
 }
 
 // Lowers the prices of the settled lines until the route that was found has no net cost. Then
 // undoing its flips has none either, so no net cost becomes negative.
-fn repriced(prices: [Cents], found: Search) -> List<Cents> {
+fn repriced(prices: [Cents], found: Search, _moves: ProofOnly<Moves>) -> List<Cents> {
+  proved require found.is_sound(_moves, prices), _moves.is_priced_by(prices)
+  claim _moves.is_priced_by(result), is_free(found, _moves, result, found.line)
+
   whole_cost = found.route(found.line).cost
   List.filled_by(prices.size, line => {
     if found.is_settled[line] {
@@ -46,16 +54,19 @@ fn repriced(prices: [Cents], found: Search) -> List<Cents> {
   })
 }
 
-fn flip_along_route(edit moves: Moves, found: Search) {
-  proved require found.is_tree(moves)
+fn flip_along_route(edit moves: Moves, found: Search, _prices: ProofOnly<List<Cents>>) {
+  proved require found.is_tree(moves),
+    moves.is_priced_by(_prices),
+    is_free(found, moves, _prices, found.line)
   claim moves.exact == old moves.exact, moves.unit == old moves.unit
-  claim passed_a_unit(old moves, moves, found.start, found.line)
+  claim passed_a_unit(old moves, moves, found.start, found.line), moves.is_priced_by(_prices)
 
   var line = found.line
   while found.route(line).flips > 0 {
     invariant moves.exact == old moves.exact, moves.unit == old moves.unit
     invariant 0 <= line < found.routes.size, found.routes[line] is not none
     invariant passed_a_unit(old moves, moves, line, found.line)
+    invariant moves.is_priced_by(_prices), is_free(found, moves, _prices, line)
 
     previous = found.route(line).previous
     moves.flip(previous, line)

@@ -4,7 +4,7 @@ import ./money { Unit }
 fn moves_for(rows: List<List<Cents>>, unit: Unit) -> List<List<Cents>> {
   exact = Grid.of(rows[0].size, rows) else panic("the rows are alike")
   var moves = Moves.to_nearest(exact, unit)
-  balance(edit moves)
+  _ = balance(edit moves)
   moves.grid.rows
 }
 

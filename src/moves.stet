@@ -45,10 +45,17 @@ pub spec fn passed_a_unit(before: Moves, after: Moves, from: Int, to: Int) -> Bo
   }
 }
 
+pub spec fn Moves.are_nearest(self) -> Bool {
+  every row in 0..@grid.height {
+    every column in 0..@grid.width { -@unit <= 2 * @grid.at(row, column) <= @unit }
+  }
+}
+
 // The moves that round each figure by itself.
 pub fn Moves.to_nearest(exact: Grid, unit: Unit) -> Moves {
   proved require exact.lines_sum_to_zero()
   claim result.exact == exact, result.unit == unit
+  claim result.are_nearest()
 
   grid = Grid.filled_by(exact.height, exact.width, (row, column) => {
     money.nearest_multiple(exact.rows[row][column], unit) - exact.rows[row][column]
@@ -79,6 +86,13 @@ pub fn Moves.flow(self, from: Int, to: Int) -> Cents {
 pub fn Moves.flip(edit self, from: Int, to: Int) {
   require 0 <= from < @line_count(), 0 <= to < @line_count(), @flow(from, to) > 0
   claim @exact == old @exact, @unit == old @unit, passed_a_unit(old self, self, from, to)
+  claim every a in 0..@surpluses.size {
+    every b in 0..@surpluses.size {
+      @flow(a, b)
+        == (old self).flow(a, b)
+          + if a == from and b == to { -@unit } else if a == to and b == from { @unit } else { 0 }
+    }
+  }
 
   height = @grid.height
   flow = @flow(from, to) - @unit
@@ -95,3 +109,25 @@ pub fn Moves.flip(edit self, from: Int, to: Int) {
 // How much farther from its true value a flip would leave the figure. It's negative if the figure
 // would be nearer.
 pub fn Moves.flip_cost(self, from: Int, to: Int) -> Cents { @unit - 2 * @flow(from, to) }
+
+pub spec fn Moves.net_cost(self, prices: [Cents], from: Int, to: Int) -> Int {
+  if 0 <= from < prices.size == @surpluses.size and 0 <= to < prices.size {
+    @unit - 2 * @flow(from, to) + prices[from] - prices[to]
+  } else {
+    0
+  }
+}
+
+pub spec fn Moves.can_flip(self, from: Int, to: Int) -> Bool {
+  0 <= from < @surpluses.size and 0 <= to < @surpluses.size and @flow(from, to) > 0
+}
+
+// No flip has a negative cost, net of the difference between its lines' prices. The prices cancel
+// around a loop of flips, so no such loop can bring the figures nearer to their true values.
+pub spec fn Moves.is_priced_by(self, prices: [Cents]) -> Bool {
+  prices.size == @surpluses.size and every from in 0..prices.size {
+    every to in 0..prices.size {
+      if @can_flip(from, to) { @net_cost(prices, from, to) >= 0 }
+    }
+  }
+}

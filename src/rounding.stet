@@ -38,7 +38,7 @@ pub fn round_table(exact: Grid, unit: Unit) -> Grid {
 
   signed = with_totals_negated(exact)
   var moves = Moves.to_nearest(signed, unit)
-  balance.balance(edit moves)
+  _prices = balance.balance(edit moves)
   signed_result = signed.plus(moves.grid)
   rounded = with_totals_negated(signed_result)
   prove every row in 0..exact.height {

@@ -6,6 +6,8 @@
 import ./money { Cents }
 import ./moves { Moves }
 
+part proofs/search
+
 // The cheapest known way to reach a line: `flips` flips, of which the last is from `previous`.
 pub data Route { cost: Cents, flips: Int, previous: Int }
 
@@ -16,42 +18,14 @@ pub data Search {
   line: Int,               // the unsettled line with the cheapest route
 }
 
-// Each route is a flip longer than the route to a settled line, back to the empty one at `start`.
-pub spec fn Search.is_tree(self, moves: Moves) -> Bool {
-  count = moves.surpluses.size
-  @routes.size == count
-    and @is_settled.size == count
-    and 0 <= @line < count
-    and 0 <= @start < count
-    and @routes[@line] is not none
-    and (@routes[@start] is some(first) and first.flips == 0)
-    and (every line in 0..count {
-      if @is_settled[line] { @routes[line] is not none }
-    })
-    and every line in 0..count {
-      if line != @start and @routes[line] is some(route) {
-        0 <= route.previous < count
-          and @is_settled[route.previous]
-          and route.flips > 0
-          and @routes[route.previous] is some(before)
-          and route.flips == before.flips + 1
-      }
-    }
-}
-
-pub fn net_cost(moves: Moves, prices: [Cents], from: Int, to: Int) -> Cents {
-  moves.flip_cost(from, to) + prices[from] - prices[to]
-}
-
 // Searches from `start`, which has a surplus, until `line` is a line with a shortfall.
 pub fn find_shortfall(moves: Moves, prices: [Cents], start: Int) -> Search {
-  proved require 0 <= start < moves.surpluses.size
-  claim result.start == start, result.is_tree(moves), moves.surpluses[result.line] < 0
+  proved require 0 <= start < moves.surpluses.size, moves.is_priced_by(prices)
+  claim result.start == start, result.is_sound(moves, prices), moves.surpluses[result.line] < 0
 
   var search = Search.starting_at(start, moves.line_count())
   while moves.surpluses[search.line] >= 0 {
-    invariant search.start == start, search.is_tree(moves)
-    invariant search.line == start or search.is_settled[start]
+    invariant search.start == start, search.is_sound(moves, prices)
 
     search.settle(moves, prices)
     search.line =
@@ -71,16 +45,24 @@ pub fn Search.route(self, line: Int) -> Route { @routes[line] else panic("the li
 
 // Tries each flip from the current line, and keeps those that make a route cheaper.
 fn Search.settle(edit self, moves: Moves, prices: [Cents]) {
-  proved require @is_tree(moves), @line == @start or @is_settled[@start]
-  claim @is_tree(moves), @start == old @start, @is_settled[@start]
+  proved require @is_sound(moves, prices), moves.is_priced_by(prices)
+  claim @is_sound(moves, prices), @start == old @start, @is_settled[@start]
 
   here = @route(@line)
   @is_settled[@line] = true
   for next in 0..moves.line_count() {
     invariant @is_tree(moves), @is_settled[@line], @is_settled[@start], @routes[@line] == here
+    invariant @has_true_costs(moves, prices), @is_in_order()
+    invariant every from in 0..@is_settled.size {
+      every to in 0..@is_settled.size {
+        if @is_settled[from] and (from != @line or to < next) {
+          @has_tried(moves, prices, from, to)
+        }
+      }
+    }
 
     if @is_settled[next] or moves.flow(@line, next) <= 0 { continue }
-    cost = here.cost + net_cost(moves, prices, @line, next)
+    cost = here.cost + moves.flip_cost(@line, next) + prices[@line] - prices[next]
     if @routes[next] is some(known) and known.cost <= cost { continue }
     @routes[next] = Route { cost, flips: here.flips + 1, previous: @line }
   }
@@ -89,11 +71,25 @@ fn Search.settle(edit self, moves: Moves, prices: [Cents]) {
 // A tie goes to the line that's shortest of flow, which ends the search early in a table of many
 // equal gifts. After that it goes to the first line, so the answer is the same on every run.
 fn Search.cheapest_unsettled(self, moves: Moves) -> Int? {
-  claim if result is some(line) { 0 <= line < @routes.size and @routes[line] is not none }
+  proved require @is_settled.size == @routes.size
+  claim if result is some(line) { @is_reached(line) and not @is_settled[line] }
+  claim every other in 0..@routes.size {
+    if @is_reached(other) and not @is_settled[other] {
+      result is some(line) and @cost_to(line) <= @cost_to(other)
+    }
+  }
 
   var cheapest: Int? = none, lowest: Cents = 0
   for line in 0..@routes.size {
-    invariant if cheapest is some(best) { 0 <= best < line and @routes[best] is not none }
+    invariant if cheapest is some(best) {
+      @is_reached(best) and not @is_settled[best] and lowest == @cost_to(best)
+    }
+
+    invariant every other in 0..line {
+      if @is_reached(other) and not @is_settled[other] {
+        cheapest is not none and lowest <= @cost_to(other)
+      }
+    }
 
     if @is_settled[line] { continue }
     route = @routes[line] else continue
