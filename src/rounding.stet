@@ -4,7 +4,7 @@ import ./grid { Grid }
 import ./money { Cents, Unit }
 import ./moves { Moves }
 
-part proofs/rounding
+part proofs/rounding, proofs/closest
 
 // The spec's rules: each figure is on the multiple just above or below it, and the table adds up.
 pub spec fn is_rounding(rounded: Grid, exact: Grid, unit: Int) -> Bool {
@@ -18,9 +18,20 @@ pub spec fn is_rounding(rounded: Grid, exact: Grid, unit: Int) -> Bool {
     }
 }
 
+// How far the figures moved in all, totals included.
+pub spec fn distance(rounded: Grid, exact: Grid) -> Int {
+  range_list(0, exact.height).sum(row => {
+    range_list(0, exact.width)
+      .sum(column => (rounded.at(row, column) - exact.at(row, column)).abs())
+  })
+}
+
 pub fn round_table(exact: Grid, unit: Unit) -> Grid {
   proved require exact.adds_up()
   claim is_rounding(result, exact, unit)
+  claim every rival: Grid {
+    if is_rounding(rival, exact, unit) { distance(result, exact) <= distance(rival, exact) }
+  }
 
   // A round figure is never changed, so a class that gave nothing is never shown as giving.
   claim every row in 0..exact.height {
@@ -49,21 +60,13 @@ pub fn round_table(exact: Grid, unit: Unit) -> Grid {
     negated_neighbor(signed_result.at(row, column), signed.at(row, column), unit)
   }
 
-  rounded
-}
-
-// The row and column totals have the opposite sign, and the entries and the grand total don't.
-spec fn has_totals_negated(signed: Grid, table: Grid) -> Bool {
-  signed.height == table.height and signed.width == table.width and every row in 0..table.height {
-    every column in 0..table.width {
-      signed.at(row, column)
-        == if (row == table.height - 1) == (column == table.width - 1) {
-          table.at(row, column)
-        } else {
-          -table.at(row, column)
-        }
-    }
+  prove every rival: Grid {
+    if is_rounding(rival, exact, unit) { distance(rounded, exact) <= distance(rival, exact) }
+  } by {
+    no_rival_is_closer(exact, rounded, rival, moves, _prices)
   }
+
+  rounded
 }
 
 // A table adds up just when this makes every row and column sum to zero, so its totals can be
@@ -78,7 +81,7 @@ fn with_totals_negated(table: Grid) -> Grid {
     if (row == table.height - 1) == (column == table.width - 1) { amount } else { -amount }
   })
 
-  proof adds_up_as_sums_of_zero(signed, table)
-  proof adds_up_as_sums_of_zero(table, signed)
+  proof negating_totals_keeps_sums(signed, table)
+  proof negating_totals_keeps_sums(table, signed)
   signed
 }
