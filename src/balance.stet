@@ -13,22 +13,25 @@ part proofs/balance
 // Returns the prices that show that no other balanced rounding is closer.
 pub fn balance(edit moves: Moves) -> ProofOnly<List<Cents>> {
   proved require moves.are_nearest()
+  claim never panics
+  claim terminates
   claim moves.exact == old moves.exact, moves.unit == old moves.unit
   claim moves.grid.lines_sum_to_zero(), moves.is_priced_by(result)
 
   var prices = List.filled<Cents>(moves.line_count(), 0)
   for line in 0..moves.line_count() {
     invariant moves.exact == old moves.exact, moves.unit == old moves.unit
-    invariant moves.is_priced_by(prices)
+    invariant moves.is_priced_by(prices), are_anchored(prices, moves)
     invariant every done in 0..line { moves.surpluses[done] <= 0 }
 
     while moves.surpluses[line] > 0 {
       invariant moves.exact == old moves.exact, moves.unit == old moves.unit
-      invariant moves.is_priced_by(prices)
+      invariant moves.is_priced_by(prices), are_anchored(prices, moves)
       invariant every done in 0..line { moves.surpluses[done] <= 0 }
+      decreases moves.surpluses[line]
 
       found = search.find_shortfall(moves, prices, line)
-      prove moves.surpluses[found.line] <= -moves.unit
+      prove moves.surpluses[found.line] <= -moves.unit, moves.surpluses[line] >= moves.unit
       prices = repriced(prices, found, proof_only(moves))
       flip_along_route(edit moves, found, proof_only(prices))
     }
@@ -42,6 +45,10 @@ pub fn balance(edit moves: Moves) -> ProofOnly<List<Cents>> {
 // undoing its flips has none either, so no net cost becomes negative.
 fn repriced(prices: [Cents], found: Search, _moves: ProofOnly<Moves>) -> List<Cents> {
   proved require found.is_sound(_moves, prices), _moves.is_priced_by(prices)
+  proved require found.is_bounded(prices), found.has_settled_no_shortfall(_moves)
+  proved require are_anchored(prices, _moves), _moves.surpluses[found.line] < 0
+  claim never panics
+  claim are_anchored(result, _moves)
   claim _moves.is_priced_by(result), is_free(found, _moves, result, found.line)
 
   whole_cost = found.route(found.line).cost
@@ -58,6 +65,8 @@ fn flip_along_route(edit moves: Moves, found: Search, _prices: ProofOnly<List<Ce
   proved require found.is_tree(moves),
     moves.is_priced_by(_prices),
     is_free(found, moves, _prices, found.line)
+  claim never panics
+  claim terminates
   claim moves.exact == old moves.exact, moves.unit == old moves.unit
   claim passed_a_unit(old moves, moves, found.start, found.line), moves.is_priced_by(_prices)
 
@@ -67,6 +76,7 @@ fn flip_along_route(edit moves: Moves, found: Search, _prices: ProofOnly<List<Ce
     invariant 0 <= line < found.routes.size, found.routes[line] is not none
     invariant passed_a_unit(old moves, moves, line, found.line)
     invariant moves.is_priced_by(_prices), is_free(found, moves, _prices, line)
+    decreases found.route(line).flips
 
     previous = found.route(line).previous
     moves.flip(previous, line)

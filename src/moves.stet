@@ -85,6 +85,7 @@ pub fn Moves.flow(self, from: Int, to: Int) -> Cents {
 // first to the second. A figure that's on a multiple has no flow, so it can never be flipped.
 pub fn Moves.flip(edit self, from: Int, to: Int) {
   require 0 <= from < @line_count(), 0 <= to < @line_count(), @flow(from, to) > 0
+  claim never panics
   claim @exact == old @exact, @unit == old @unit, passed_a_unit(old self, self, from, to)
   claim every a in 0..@surpluses.size {
     every b in 0..@surpluses.size {
@@ -94,6 +95,8 @@ pub fn Moves.flip(edit self, from: Int, to: Int) {
     }
   }
 
+  proof surplus_is_bounded(self, from)
+  proof surplus_is_bounded(self, to)
   height = @grid.height
   flow = @flow(from, to) - @unit
   if from < height {

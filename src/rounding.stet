@@ -28,6 +28,7 @@ pub spec fn distance(rounded: Grid, exact: Grid) -> Int {
 
 pub fn round_table(exact: Grid, unit: Unit) -> Grid {
   proved require exact.adds_up()
+  claim terminates
   claim is_rounding(result, exact, unit)
   claim every rival: Grid {
     if is_rounding(rival, exact, unit) { distance(result, exact) <= distance(rival, exact) }

@@ -3,6 +3,7 @@
 //
 // That algorithm can't take negative costs, and a flip that undoes an earlier one has one. So each
 // line has a price, and costs are counted net of the difference in price.
+import ./grid
 import ./money { Cents }
 import ./moves { Moves }
 
@@ -21,13 +22,27 @@ pub data Search {
 // Searches from `start`, which has a surplus, until `line` is a line with a shortfall.
 pub fn find_shortfall(moves: Moves, prices: [Cents], start: Int) -> Search {
   proved require 0 <= start < moves.surpluses.size, moves.is_priced_by(prices)
+  proved require moves.surpluses[start] > 0, are_bounded(prices)
+  claim never panics
+  claim terminates
+  claim result.is_bounded(prices), result.has_settled_no_shortfall(moves)
   claim result.start == start, result.is_sound(moves, prices), moves.surpluses[result.line] < 0
 
   var search = Search.starting_at(start, moves.line_count())
   while moves.surpluses[search.line] >= 0 {
     invariant search.start == start, search.is_sound(moves, prices)
+    invariant search.is_bounded(prices),
+      search.has_settled_no_shortfall(moves),
+      not search.is_settled[search.line]
+    decreases search.is_settled.count(is_settled => not is_settled)
 
     search.settle(moves, prices)
+    prove any line in 0..search.routes.size {
+      search.is_reached(line) and not search.is_settled[line]
+    } by {
+      some_line_is_left(search, moves, prices)
+    }
+
     search.line =
       search.cheapest_unsettled(moves) else panic("a surplus always leads to a shortfall")
   }
@@ -46,13 +61,16 @@ pub fn Search.route(self, line: Int) -> Route { @routes[line] else panic("the li
 // Tries each flip from the current line, and keeps those that make a route cheaper.
 fn Search.settle(edit self, moves: Moves, prices: [Cents]) {
   proved require @is_sound(moves, prices), moves.is_priced_by(prices)
+  proved require @is_bounded(prices), are_bounded(prices), not @is_settled[@line]
+  claim never panics
+  claim @is_bounded(prices), @is_settled == (old @is_settled).with_item_at(old @line, true)
   claim @is_sound(moves, prices), @start == old @start, @is_settled[@start]
 
   here = @route(@line)
   @is_settled[@line] = true
   for next in 0..moves.line_count() {
     invariant @is_tree(moves), @is_settled[@line], @is_settled[@start], @routes[@line] == here
-    invariant @has_true_costs(moves, prices), @is_in_order()
+    invariant @has_true_costs(moves, prices), @is_in_order(), @is_bounded(prices)
     invariant every from in 0..@is_settled.size {
       every to in 0..@is_settled.size {
         if @is_settled[from] and (from != @line or to < next) {

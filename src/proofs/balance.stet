@@ -1,14 +1,5 @@
 part of balance
 
-proof fn no_term_is_negative(count: Int, term: fn(Int) -> Int) {
-  require every at in 0..count { term(at) >= 0 }
-  claim range_list(0, count).sum(term) >= 0
-  claim every at in 0..count { term(at) <= range_list(0, count).sum(term) }
-  decreases count
-
-  if count > 0 { no_term_is_negative(count - 1, term) }
-}
-
 // Whatever flows out of one line flows into another.
 proof fn no_surplus_means_no_shortfall(moves: Moves) {
   require every surplus in moves.surpluses { surplus <= 0 }
@@ -17,8 +8,12 @@ proof fn no_surplus_means_no_shortfall(moves: Moves) {
   spec height = moves.grid.height
   spec width = moves.grid.width
   grid.totals_agree(moves.grid)
-  no_term_is_negative(height, row => -moves.grid.sum_across(row, width))
-  no_term_is_negative(width, column => moves.grid.sum_down(column, height))
+  grid.all_are_zero(
+    width,
+    column => moves.grid.sum_down(column, height),
+    height,
+    row => moves.grid.sum_across(row, width),
+  )
 }
 
 // The flips on the route to `end` can be made, and have no net cost. It's simpler to say so of
@@ -33,5 +28,15 @@ spec fn is_free(found: Search, moves: Moves, prices: [Cents], end: Int) -> Bool 
           and (line == end or (found.is_settled[line] and route.flips < last.flips)) {
         moves.can_flip(route.previous, line) and moves.net_cost(prices, route.previous, line) == 0
       }
+    }
+}
+
+// A line's price is only lowered once it has no shortfall. Every route ends at a line that still
+// has one, which keeps the prices from drifting.
+spec fn are_anchored(prices: [Cents], moves: Moves) -> Bool {
+  search.are_bounded(prices)
+    and prices.size == moves.surpluses.size
+    and every line in 0..prices.size {
+      if moves.surpluses[line] < 0 { prices[line] == 0 }
     }
 }

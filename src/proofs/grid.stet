@@ -39,3 +39,30 @@ proof fn totals_add_up(gifts: Grid, table: Grid) {
     == range_list(0, width).sum(column => gifts.sum_down(column, height))
   prove table.sum_down(width, height) == table.at(height, width)
 }
+
+proof fn no_term_is_negative(count: Int, term: fn(Int) -> Int) {
+  require every at in 0..count { term(at) >= 0 }
+  claim range_list(0, count).sum(term) >= 0
+  claim every at in 0..count { term(at) <= range_list(0, count).sum(term) }
+  decreases count
+
+  if count > 0 { no_term_is_negative(count - 1, term) }
+}
+
+// Terms that are never negative can sum to no more than terms that are never positive only if all
+// of them are zero.
+pub proof fn all_are_zero(
+  high_count: Int,
+  high: fn(Int) -> Int,
+  low_count: Int,
+  low: fn(Int) -> Int,
+) {
+  require every at in 0..high_count { high(at) >= 0 }
+  require every at in 0..low_count { low(at) <= 0 }
+  require range_list(0, high_count).sum(high) <= range_list(0, low_count).sum(low)
+  claim every at in 0..high_count { high(at) == 0 }
+  claim every at in 0..low_count { low(at) == 0 }
+
+  no_term_is_negative(high_count, high)
+  no_term_is_negative(low_count, at => -low(at))
+}

@@ -36,3 +36,21 @@ proof fn surpluses_are_multiples(surpluses: [Cents], moves: Grid, exact: Grid, u
     multiples_add(0, -surpluses[line], unit)
   }
 }
+
+// A surplus is the sum of a line's moves, and each of those has 64 bits.
+proof fn surplus_is_bounded(moves: Moves, line: Int) {
+  require 0 <= line < moves.surpluses.size
+  claim -(1 << 120) <= moves.surpluses[line] <= 1 << 120
+
+  spec height = moves.grid.height
+  if line < height {
+    sum_bounds(
+      range_list(0, moves.grid.width),
+      column => moves.grid.at(line, column),
+      -(1 << 63),
+      1 << 63,
+    )
+  } else {
+    sum_bounds(range_list(0, height), row => moves.grid.at(row, line - height), -(1 << 63), 1 << 63)
+  }
+}

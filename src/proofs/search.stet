@@ -77,3 +77,127 @@ pub spec fn Search.is_sound(self, moves: Moves, prices: [Cents]) -> Bool {
     and @has_tried_settled(moves, prices)
     and @is_in_order()
 }
+
+// No route has more flips than there are settled lines, and each flip's cost has 64 bits.
+pub spec fn Search.is_bounded(self, prices: [Cents]) -> Bool {
+  prices.size == @routes.size and 0 <= @start < prices.size and every line in 0..@routes.size {
+    if @routes[line] is some(route) {
+      0 <= route.flips <= @is_settled.count(is_settled => is_settled)
+        and -route.flips * (1 << 63)
+          <= route.cost + prices[line] - prices[@start]
+          <= route.flips * (1 << 63)
+    }
+  }
+}
+
+// Far enough inside 128 bits that no cost overflows.
+pub spec fn are_bounded(prices: [Cents]) -> Bool {
+  every price in prices { -(1 << 121) <= price <= 1 << 121 }
+}
+
+pub spec fn Search.has_settled_no_shortfall(self, moves: Moves) -> Bool {
+  @is_settled.size == moves.surpluses.size and every line in 0..@is_settled.size {
+    if @is_settled[line] { moves.surpluses[line] >= 0 }
+  }
+}
+
+// This is why a rounding always exists. If no flip leads out of a set of lines, then nothing flows
+// out of it, so its surpluses sum to zero or less. If it has no shortfall, it has no surplus
+// either.
+proof fn closed_set_has_no_surplus(moves: Moves, is_inside: [Bool]) {
+  spec height = moves.grid.height
+  spec width = moves.grid.width
+  spec rows = range_list(0, height)
+  spec columns = range_list(0, width)
+
+  require is_inside.size == moves.surpluses.size
+  require every line in 0..is_inside.size {
+    if is_inside[line] { moves.surpluses[line] >= 0 }
+  }
+
+  require every from in 0..is_inside.size {
+    every to in 0..is_inside.size {
+      if is_inside[from] and moves.can_flip(from, to) { is_inside[to] }
+    }
+  }
+
+  claim every line in 0..is_inside.size {
+    if is_inside[line] { moves.surpluses[line] == 0 }
+  }
+
+  prove every row in 0..height {
+    every column in 0..width {
+      counted(is_inside, row, moves.grid.at(row, column))
+        <= counted(is_inside, height + column, moves.grid.at(row, column))
+    }
+  } by {
+    prove moves.can_flip(row, height + column) == (moves.grid.at(row, column) > 0)
+    prove moves.can_flip(height + column, row) == (moves.grid.at(row, column) < 0)
+  }
+
+  prove every row in 0..height {
+    counted(is_inside, row, moves.grid.sum_across(row, width))
+      <= columns.sum(column => counted(is_inside, height + column, moves.grid.at(row, column)))
+  } by {
+    prove counted(is_inside, row, moves.grid.sum_across(row, width))
+        == columns.sum(column => counted(is_inside, row, moves.grid.at(row, column))) by {
+      cases is_inside[row]
+    }
+
+    sum_le(
+      columns,
+      column => counted(is_inside, row, moves.grid.at(row, column)),
+      column => counted(is_inside, height + column, moves.grid.at(row, column)),
+    )
+  }
+
+  prove every column in 0..width {
+    counted(is_inside, height + column, moves.grid.sum_down(column, height))
+      == rows.sum(row => counted(is_inside, height + column, moves.grid.at(row, column)))
+  } by {
+    cases is_inside[height + column]
+  }
+
+  sum_by_rows_or_columns(
+    rows,
+    columns,
+    (row, column) => counted(is_inside, height + column, moves.grid.at(row, column)),
+    row => columns.sum(column => counted(is_inside, height + column, moves.grid.at(row, column))),
+    column => counted(is_inside, height + column, moves.grid.sum_down(column, height)),
+  )
+  sum_le(
+    rows,
+    row => counted(is_inside, row, moves.grid.sum_across(row, width)),
+    row => columns.sum(column => counted(is_inside, height + column, moves.grid.at(row, column))),
+  )
+  grid.all_are_zero(
+    height,
+    row => counted(is_inside, row, moves.grid.sum_across(row, width)),
+    width,
+    column => counted(is_inside, height + column, moves.grid.sum_down(column, height)),
+  )
+  prove every line in height..is_inside.size {
+    if is_inside[line] { moves.surpluses[line] == 0 }
+  } by {
+    prove counted(is_inside, height + (line - height), moves.grid.sum_down(line - height, height))
+      == 0
+  }
+}
+
+spec fn counted(is_inside: [Bool], line: Int, amount: Int) -> Int {
+  if 0 <= line < is_inside.size and is_inside[line] { amount } else { 0 }
+}
+
+proof fn some_line_is_left(search: Search, moves: Moves, prices: [Cents]) {
+  require search.is_sound(moves, prices), search.has_settled_no_shortfall(moves)
+  require search.is_settled[search.start], moves.surpluses[search.start] > 0
+  claim any line in 0..search.routes.size {
+    search.is_reached(line) and not search.is_settled[line]
+  }
+
+  if every line in 0..search.routes.size {
+    if search.is_reached(line) { search.is_settled[line] }
+  } {
+    closed_set_has_no_surplus(moves, search.is_settled)
+  }
+}
