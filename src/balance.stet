@@ -20,14 +20,11 @@ pub fn balance(edit moves: Moves) -> ProofOnly<List<Cents>> {
 
   var prices = List.filled<Cents>(moves.line_count(), 0)
   for line in 0..moves.line_count() {
-    invariant moves.exact == old moves.exact, moves.unit == old moves.unit
     invariant moves.is_priced_by(prices), are_anchored(prices, moves)
     invariant every done in 0..line { moves.surpluses[done] <= 0 }
 
     while moves.surpluses[line] > 0 {
-      invariant moves.exact == old moves.exact, moves.unit == old moves.unit
       invariant moves.is_priced_by(prices), are_anchored(prices, moves)
-      invariant every done in 0..line { moves.surpluses[done] <= 0 }
       decreases moves.surpluses[line]
 
       found = search.find_shortfall(moves, prices, line)
@@ -72,8 +69,7 @@ fn flip_along_route(edit moves: Moves, found: Search, _prices: ProofOnly<List<Ce
 
   var line = found.line
   while found.route(line).flips > 0 {
-    invariant moves.exact == old moves.exact, moves.unit == old moves.unit
-    invariant 0 <= line < found.routes.size, found.routes[line] is not none
+    // The route is flipped from its end backward, so the surplus so far has come from `line`.
     invariant passed_a_unit(old moves, moves, line, found.line)
     invariant moves.is_priced_by(_prices), is_free(found, moves, _prices, line)
     decreases found.route(line).flips

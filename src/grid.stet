@@ -136,7 +136,6 @@ pub fn Grid.with_totals(self) -> Grid {
     }
   })
 
-  prove grand_total == range_list(0, @height).sum(row => @sum_across(row, @width))
   proof totals_add_up(self, table)
   table
 }

@@ -62,8 +62,6 @@ pub fn Moves.to_nearest(exact: Grid, unit: Unit) -> Moves {
   })
 
   surpluses = grid.row_sums() + grid.column_sums().map(sum => -sum)
-  prove are_to_neighbors(grid, exact, unit)
-  prove are_surpluses(surpluses, grid)
   proof surpluses_are_multiples(surpluses, grid, exact, unit)
   Moves { exact: proof_only(exact), grid, unit, surpluses }
 }

@@ -82,6 +82,7 @@ fn with_totals_negated(table: Grid) -> Grid {
     if (row == table.height - 1) == (column == table.width - 1) { amount } else { -amount }
   })
 
+  // Each grid is the other with its totals negated, which gives one claim each way.
   proof negating_totals_keeps_sums(signed, table)
   proof negating_totals_keeps_sums(table, signed)
   signed

@@ -103,9 +103,6 @@ proof fn flip_costs_its_price(move: Int, shift: Int, price: Int, unit: Int) {
   require if move > 0 { unit - 2 * move + price >= 0 }
   require if move < 0 { unit + 2 * move - price >= 0 }
   claim price * shift <= unit * ((move + shift).abs() - move.abs())
-
-  if shift == unit { mul_monotonic(price, unit + 2 * move, unit) }
-  if shift == -unit { mul_monotonic(-price, unit - 2 * move, unit) }
 }
 
 proof fn prices_cancel(
@@ -197,7 +194,6 @@ proof fn line_sums_cancel(
     row => columns.sum(column => down(row, column)),
     column => rows.sum(row => down(row, column)),
   )
-  prove rows.sum(row => columns.sum(column => down(row, column))) == 0
   prove every row in 0..height {
     columns.sum(column => term(row, column)) + columns.sum(column => down(row, column)) >= 0
   } by {

@@ -37,7 +37,6 @@ proof fn totals_add_up(gifts: Grid, table: Grid) {
 
   prove table.sum_across(height, width)
     == range_list(0, width).sum(column => gifts.sum_down(column, height))
-  prove table.sum_down(width, height) == table.at(height, width)
 }
 
 proof fn no_term_is_negative(count: Int, term: fn(Int) -> Int) {

@@ -10,10 +10,7 @@ proof fn sum_of_multiples(count: Int, term: fn(Int) -> Int, unit: Int) {
   claim range_list(0, count).sum(term) % unit == 0
   decreases count
 
-  if count > 0 {
-    sum_of_multiples(count - 1, term, unit)
-    multiples_add(range_list(0, count - 1).sum(term), term(count - 1), unit)
-  }
+  if count > 0 { sum_of_multiples(count - 1, term, unit) }
 }
 
 // A line's exact figures sum to zero, so its moves have the same sum as its rounded figures.
