@@ -21,7 +21,8 @@ Problem is Shown {
 
 // A row or column of totals would be counted as more gifts, so these names are refused.
 const names_of_totals: List<Text> = [
-  "total", "totals", "grand total", "subtotal", "sum", "all classes", "all funds",
+  "total", "totals", "grand total", "class total", "fund total", "total gifts", "subtotal", "sum",
+  "all classes", "all funds",
 ]
 
 // A row that isn't blank, with the spaces around its cells removed.
@@ -68,7 +69,7 @@ fn Row.problem(self, message: Str) -> Problem { Problem { line: @line, message }
 fn Row.check_name(self, kind: Str, name: Str, edit seen: Set<Text>) {
   key = unicode.name_key(name)
   if key.is_empty() { fail @problem("a {kind} has no name") }
-  if names_of_totals.has(key) {
+  if names_of_totals.has(key.trim_suffix(":")) {
     fail @problem("leave out \"{name}\", since the totals are worked out for you")
   }
 

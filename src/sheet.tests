@@ -35,6 +35,8 @@ test "each class and fund needs a name of its own" {
 test "totals in the file aren't counted as gifts" {
   expect refusal("Class,A,TOTAL\n1975,1,1")
     == `line 1: leave out "TOTAL", since the totals are worked out for you`
+  expect refusal("Class,A\n1975,1\n{each("Total:", "Fund total")},1").contains("leave out")
+  expect refusal("Class,Total Wellness Fund\n1975,1") == "accepted"
   expect refusal("Class,A\n1975,1\nGrand Total,1")
     == `line 3: leave out "Grand Total", since the totals are worked out for you`
 }
