@@ -39,18 +39,15 @@ fn labeled(sheet: Sheet, table: Grid, write: fn(Cents) -> Text) -> List<List<Tex
 fn summary_of(moves: Grid) -> Text {
   distances = moves.rows.flat_map(row => row.map(move => move.abs()))
   largest = distances.max() else panic("a table has a grand total")
-  "The figures moved ${money.with_cents(distances.sum())} in all, and the largest move was ${money.with_cents(largest)}."
+  in_all = money.with_cents(distances.sum())
+  "The figures moved ${in_all} in all, and the largest move was ${money.with_cents(largest)}."
 }
 
 pub fn Report.text(self) -> Text {
   var text = ""
   for section in @sections {
-    alignments = List.filled_by<unicode.Align>(section.rows[0].size, column => if column == 0 {
-      :left
-    } else {
-      :right
-    })
-
+    var alignments = List.filled(section.rows[0].size, unicode.Align.right)
+    alignments[0] = :left
     text.add("{section.title}\n\n{unicode.format_table(section.rows, alignments)}\n")
   }
 
