@@ -17,3 +17,18 @@
 5. Not a cent is lost or misread: an amount is read exactly or refused, and each printed figure,
    less the move that's printed for it, is the true value.
 6. The same table and unit give the same answer on every run.
+
+## Other rules
+- Among equally close roundings, the choice depends only on the amounts, the unit, and the order of
+  the rows and columns.
+- A table needs at least one class and one fund, and each row needs a cell for every fund. Blank
+  rows are skipped, and spaces around a cell are ignored.
+- The first row is always taken as the funds' names, even if they're numbers.
+- Each class and each fund needs a name of its own, ignoring case.
+- A class or fund with a name such as "Total" or "All funds" is refused, so that totals aren't
+  counted as gifts. The list is `names_of_totals` in src/sheet.stet. Any other name is taken as real.
+- An amount that may mean something else is refused: `12,50`, `60.000`, `1.23E+11` or `(40)`.
+- An amount or a unit has to fit in 64 bits of cents, which is about 92 quadrillion dollars.
+- The rounded figures are printed with cents only if the unit isn't a whole number of dollars.
+- A control character in a name is printed as U+FFFD.
+- A bad table prints its first mistake, and no figures.
