@@ -28,9 +28,11 @@ const names_of_totals: List<Text> = [
 // A row that isn't blank, with the spaces around its cells removed.
 data Row { line: Int, cells: List<Text> } where cells.size > 0
 
+// Each row is checked before the next is read, so that the first mistake is the one that's
+// reported.
 pub fn read(text: Str) -> Sheet {
-  rows = read_rows(text)
-  header = rows.first() else fail Problem { line: none, message: "the table is empty" }
+  var reader = csv.reader(text, ',')
+  header = next_row(edit reader) else fail Problem { line: none, message: "the table is empty" }
   funds = header.cells[1..]
   if funds.is_empty() {
     fail header.problem("expected a heading and then the funds, with commas between")
@@ -39,28 +41,27 @@ pub fn read(text: Str) -> Sheet {
   var fund_keys = Set<Text>()
   for fund in funds { header.check_name("fund", fund, edit fund_keys) }
 
-  if rows.size == 1 { fail header.problem("there are no classes below the funds") }
   var class_keys = Set<Text>(), classes = List<Text>(), amounts = List<List<Cents>>()
-  for row in rows[1..] {
+  while next_row(edit reader) is some(row) {
     row.check_name("class", row.cells[0], edit class_keys)
     classes.push(row.cells[0])
     amounts.push(row.amounts(funds))
   }
 
+  if classes.is_empty() { fail header.problem("there are no classes below the funds") }
   gifts = Grid.of(funds.size, amounts) else panic("each row has an amount for each fund")
   Sheet { corner: header.cells[0], classes, funds, gifts }
 }
 
-fn read_rows(text: Str) -> List<Row> {
-  var reader = csv.reader(text, ','), rows = List<Row>()
+fn next_row(edit reader: csv.Reader) -> Row? {
   loop {
     has_row = reader.next() catch e {
       fail Problem { line: e.line, message: e.kind.message().text() }
     }
 
-    if not has_row { return rows }
+    if not has_row { return none }
     cells = reader.row.map(cell => copy unicode.trim(cell))
-    if cells.any(cell => not cell.is_empty()) { rows.push(Row { line: reader.line, cells }) }
+    if cells.any(cell => not cell.is_empty()) { return Row { line: reader.line, cells } }
   }
 }
 

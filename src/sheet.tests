@@ -50,6 +50,14 @@ test "a row needs one readable amount for each fund" {
   expect refusal("Class,A\n1975,\"1").starts_with("line 2: ")
 }
 
+test "the first mistake is reported, whatever comes after it" {
+  later = each("1976,lots", "1976", ",1", "Total,1", "1976,\"1", "1976,1\"2", "1976,1\r2")
+  expect refusal("Class,A,a\n1975,1,2\n{later}") == `line 1: the fund "a" appears twice`
+  expect refusal("Class,A\n1975,1.005\n{later}")
+    == `line 2: "1.005" under A has more than two decimal places`
+  expect refusal("Class,A\n1975,1\"2\n{later}") == "line 2: an unquoted cell contains a quote"
+}
+
 test "a damaged file is read or refused, and never panics" (position: u16, new_byte: u8?) {
   var bytes = copy "Class,\"A, B\",C\r\n1975,\"-$1,200.50\",\r\n1976,0,7\r\n".bytes
   at = Int(position) % bytes.size
