@@ -31,7 +31,8 @@ data Row { line: Int, cells: List<Text> } where cells.size > 0
 // Each row is checked before the next is read, so that the first mistake is the one that's
 // reported.
 pub fn read(text: Str) -> Sheet {
-  var reader = csv.reader(text, ',')
+  strict = csv.repair(text, ',', csv.Leniency { trim_around_quotes: true })
+  var reader = csv.reader(strict, ',')
   header = next_row(edit reader) else fail Problem { line: none, message: "the table is empty" }
   funds = header.cells[1..]
   if funds.is_empty() {

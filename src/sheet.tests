@@ -18,6 +18,18 @@ test "a spreadsheet's export is read, and a blank cell is no gift" {
   expect sheet.gifts.rows == [[120_050, 0]]
 }
 
+test "spaces around a quoted cell are ignored" {
+  sheet = read("\u{feff} \"Class\", \"Arts, Music\" ,B\r\n\"1975\" ,\t\"1,200\" , \"\" \r\n")
+  expect sheet.corner == "Class"
+  expect sheet.funds == ["Arts, Music", "B"]
+  expect sheet.gifts.rows == [[120_000, 0]]
+}
+
+test "an amount that's only partly in quotes is refused" {
+  amount = each(`"1" 2`, `1 "2"`, `"1" "2"`, `"1"2`, ` "1`)
+  expect refusal("Class,A\n1975,{amount}\n").starts_with("line 2: ")
+}
+
 test "a table needs a class and a fund" {
   expect refusal(each("", "\n,,\n")) == "the table is empty"
   expect refusal("Class;A\n1975;1")
