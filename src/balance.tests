@@ -18,6 +18,5 @@ test "the figure that's nearest to a half is the one that goes the other way" {
 
 test "a surplus goes around a figure that's on a multiple" {
   moves = moves_for([[0, 5, 5, -10], [5, 0, 5, -10], [-5, -5, -10, 20]], 10)
-  expect moves == [[0, -5, 5, 0], [5, 0, -5, 0], [-5, 5, 0, 0]]
-    or moves == [[0, 5, -5, 0], [-5, 0, 5, 0], [5, -5, 0, 0]]
+  expect moves == [[0, 5, -5, 0], [-5, 0, 5, 0], [5, -5, 0, 0]]
 }

@@ -31,3 +31,13 @@ test "a name can't break the layout or control the terminal" {
   lines = report_on("Class,\"A\nB\"\n\u{1b}[2J,1\n", 100).text().lines().map(line => copy line)
   expect lines[2..4] == ["Class  A\u{fffd}B  Total", "\u{fffd}[2J     1      1"]
 }
+
+test "the names play no part in settling a tie" {
+  (first, second) = each(("A", "B"), ("B", "A"), ("zz", "y"), ("1990", "1975"), ("É", "e"))
+  (upper, lower) = each(("1975", "1990"), ("1990", "1975"), ("B", "a longer name"))
+  rows = report_on(
+    "{each("", "Class")},{first},{second}\n{upper},5,5\n{lower},5,5\n",
+    1000,
+  ).sections[0].rows
+  expect rows[1..3] == [[upper, "0", "10", "10"], [lower, "10", "0", "10"]]
+}

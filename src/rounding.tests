@@ -105,6 +105,38 @@ test "a half goes up, when that adds up" {
   expect round_table(table_of([[500]]), 1000).rows == [[1000, 1000], [1000, 1000]]
 }
 
+// The spec allows any of the closest roundings, but an editor who runs last year's table again
+// expects last year's figures. So these record the choices that the program has always made.
+fn entries_rounded(gifts: List<List<Cents>>, unit: Unit) -> List<List<Cents>> {
+  round_table(table_of(gifts), unit).rows[..gifts.size].map(row => copy row[..row.size - 1])
+}
+
+test "a tie between equal gifts is always settled the same way" {
+  expect entries_rounded([[5, 5]], 10) == [[0, 10]]
+  expect entries_rounded([[5], [5]], 10) == [[0], [10]]
+  expect entries_rounded([[-5, -5]], 10) == [[0, -10]]
+  expect entries_rounded([[4, 4, 4]], 10) == [[10, 0, 0]]
+  expect entries_rounded([[5, 5], [5, 5]], 10) == [[0, 10], [10, 0]]
+  expect entries_rounded([[1, 1, 1], [1, 1, 1], [1, 1, 1]], 3) == [[3, 0, 0], [0, 3, 0], [0, 0, 3]]
+}
+
+test "so are the ties in a larger table, whose routes are longer" {
+  gifts = List.filled_by(
+    8,
+    row => List.filled_by(12, column => i128((row * column + row / 3 + column / 2) % 4)),
+  )
+  expect entries_rounded(gifts, 4).map(row => row.map(gift => "{gift}").join("")) == [
+    "000044440000",
+    "004004040040",
+    "000400400404",
+    "000440400004",
+    "000444000044",
+    "040040040400",
+    "004000044040",
+    "400004404000",
+  ]
+}
+
 test "every table of 2 by 3 remainders gets its closest rounding" {
   unit = each(2, 3, 4)
   for code in 0..unit.pow(6) {
