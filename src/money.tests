@@ -1,3 +1,5 @@
+import ./helpers { Places, Style }
+
 test "an amount goes to the nearest multiple, and a half away from zero" {
   amounts: List<Cents> = [0, 49, 50, 100, 151, -49, -50, -100, -151]
   expect amounts.map(amount => nearest_multiple(amount, 100))
@@ -35,10 +37,55 @@ test "every amount reads back as it was written" (amount: Int) {
   expect read(with_cents(amount)) == amount
 }
 
+test "an amount is read the same in every style" (amount: Int, zeros: Places, style: Style) {
+  round_amount = amount - amount % 10.pow(zeros)  // so that the cents can often be left off
+  expect read(style.write(round_amount)) == round_amount
+}
+
+test "an amount beyond 64 bits is refused in every style" (excess: u64, style: Style) {
+  scale = i128(each(1, 100, Int.max_value()))
+  expect read(style.write(i128(Int.max_value()) + 1 + i128(excess) * scale)) fails :too_large
+  expect read(style.write(i128(Int.min_value()) - 1 - i128(excess) * scale)) fails :too_large
+}
+
+test "a third decimal place is refused, even if it's zero" (amount: Int, more: u16, style: Style) {
+  expect read("{Style { ..style, least_places: 2 }.write(amount)}{more}") fails :part_of_cent
+}
+
+test "a stray character is refused wherever it is" (amount: Int, style: Style, position: u8) {
+  var text = style.write(amount)
+  stray = each(" ", "+", "e", "E", "_", "'", "(", "/", ":", "\u{0}", "\u{a0}", "−", "€", "٣")
+  text.insert(Int(position) % (text.size + 1), stray)
+  expect read(text) fails :malformed
+}
+
+test "a comma is accepted only between thousands" {
+  digits = "1234567890"[..each(1..=10)]
+  for places in 1..1 << (digits.size + 1) {
+    // Each bit puts a comma that many digits from the end.
+    var text = copy digits
+    for place in 0..=digits.size {
+      if ((places >> place) & 1) == 1 { text.insert(digits.size - place, ",") }
+    }
+
+    if places == 0b10_0100_1000 % (1 << digits.size) {
+      expect read(text) == read(digits)
+    } else {
+      expect read(text) fails :malformed
+    }
+  }
+}
+
 test "cents are written only where there can be some" {
   expect in_unit(-123_400_000, 100_000) == "-1,234,000"
   expect in_unit(0, 100) == "0"
   expect in_unit(100_000, 250) == "1,000.00"
+}
+
+test "amounts beyond 64 bits are written in full" (high: Int, low: u32) {
+  amount = i128(high) * (1 << 32) + low
+  expect with_cents(amount) == Style {}.write(amount)
+  expect in_unit(amount * 100, 100) == Style { least_places: 0 }.write(amount * 100)
 }
 
 test "a change has a sign, unless it's nothing" {

@@ -1,0 +1,28 @@
+// Ways to write an amount, for tests. They call none of the program's code, nor std's formatting of
+// decimals and commas.
+
+pub type Places = Int where 0 <= it <= 2
+pub type Padding = Int where 0 <= it <= 2
+
+pub data Style {
+  has_dollar_sign: Bool = false,
+  has_commas: Bool = true,
+  least_places: Places = 2,    // more are written if the amount needs them
+  leading_zeros: Padding = 0,  // only without commas
+}
+
+pub fn Style.write(self, amount: i128) -> Text {
+  digits = "{amount.abs() / 100}"
+  var text = if amount < 0 { "-" } else { "" }
+  if @has_dollar_sign { text.add("$") }
+  if not @has_commas { text.add("0".repeat(@leading_zeros)) }
+  for at in 0..digits.size {
+    if @has_commas and at > 0 and (digits.size - at) % 3 == 0 { text.add(",") }
+    text.add(digits[at..at + 1])
+  }
+
+  (dimes, pennies) = (amount.abs() / 10 % 10, amount.abs() % 10)
+  if pennies != 0 or @least_places == 2 { return "{text}.{dimes}{pennies}" }
+  if dimes != 0 or @least_places == 1 { return "{text}.{dimes}" }
+  text
+}
