@@ -1,0 +1,44 @@
+// Slow models of a rounding. They're written from the spec, and call none of the program's code.
+import ./money { Cents, Unit }
+
+// The figures of a table, row by row, with each row's total after it and the totals' row last.
+pub fn model_figures(entries: [Cents], width: Int) -> List<Cents> {
+  var figures = List<Cents>(), totals = List.filled<Cents>(width + 1, 0)
+  for row in entries.chunks(width) {
+    for column, figure in row + [row.sum()] {
+      figures.push(figure)
+      totals[column] += figure
+    }
+  }
+
+  figures + totals
+}
+
+// Returns how far the figures moved in all, or none if one isn't on a neighboring multiple.
+pub fn model_distance(exact: [Cents], rounded: [Cents], unit: Unit) -> Cents? {
+  var distance: Cents = 0
+  for at, figure in rounded {
+    below = exact[at] - exact[at].floor_mod(unit)
+    if figure != below and (below == exact[at] or figure != below + unit) { return none }
+    distance += (figure - exact[at]).abs()
+  }
+
+  distance
+}
+
+// Tries every way to round the entries up or down.
+pub fn least_distance_of_all(entries: [Cents], width: Int, unit: Unit) -> Cents {
+  exact = model_figures(entries, width)
+  var distances = List<Cents>()
+  for choice in 0..1 << entries.size {
+    rounded = List.filled_by(
+      entries.size,
+      at => (entries[at].floor_div(unit) + ((choice >> at) & 1)) * unit,
+    )
+    if model_distance(exact, model_figures(rounded, width), unit) is some(distance) {
+      distances.push(distance)
+    }
+  }
+
+  distances.min() else panic("the spec says that a rounding exists")
+}
