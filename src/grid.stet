@@ -38,6 +38,24 @@ pub spec fn Grid.lines_sum_to_zero(self) -> Bool {
     and (every column in 0..@width { @sum_down(column, @height) == 0 })
 }
 
+pub spec fn Grid.is_within(self, limit: Int) -> Bool {
+  every row in 0..@height {
+    every column in 0..@width { -limit <= @at(row, column) <= limit }
+  }
+}
+
+// What a file can hold: each amount has 64 bits, and with a name for each row and column, there
+// are no more cells than in the longest text.
+pub spec fn Grid.fits_in_a_file(self) -> Bool {
+  @height > 0
+    and @width > 0
+    and @is_within(1 << 63)
+    and (@height + 1) * (@width + 1) <= (1 << 48) + 1
+}
+
+// There's room to round the figures in 128 bits, and to keep a list of the rows and columns.
+pub spec fn Grid.has_room(self) -> Bool { @is_within(1 << 120) and @height + @width <= 1 << 48 }
+
 pub inline fn Grid.filled_by(height: Size, width: Size, amount: fn(Int, Int) -> Cents) -> Grid {
   claim result.height == height, result.width == width
   claim every row in 0..height {
@@ -50,6 +68,9 @@ pub inline fn Grid.filled_by(height: Size, width: Size, amount: fn(Int, Int) -> 
 
 // Returns none if a row doesn't have `width` amounts.
 pub fn Grid.of(width: Size, take rows: List<List<Cents>>) -> Grid? {
+  claim (result is none) == any row in rows { row.size != width }
+  claim if result is some(grid) { grid.width == width and grid.rows == rows }
+
   if rows.any(row => row.size != width) { return none }
   Grid { height: rows.size, width, rows }
 }
@@ -80,6 +101,7 @@ pub fn Grid.set(edit self, row: Int, column: Int, amount: Cents) {
 
 pub fn Grid.plus(self, other: Grid) -> Grid {
   require other.height == @height, other.width == @width
+  proved require @is_within(1 << 120), other.is_within(1 << 63)
   claim result.height == @height, result.width == @width
   claim every row in 0..@height {
     every column in 0..@width {
@@ -106,20 +128,39 @@ pub fn Grid.plus(self, other: Grid) -> Grid {
 }
 
 pub fn Grid.row_sums(self) -> List<Cents> {
+  proved require @is_within(1 << 63)
+  claim never panics
+  claim every sum in result { -(@width << 63) <= sum <= @width << 63 }
   claim result.size == @height, every row in 0..@height { result[row] == @sum_across(row, @width) }
+
+  prove every row in @rows {
+    every count in 0..=row.size { -(count << 63) <= row[..count].sum() <= count << 63 }
+  } by {
+    partial_sums_are_bounded(row, amount => amount, 1 << 63)
+  }
 
   @rows.map(row => row.sum())
 }
 
 pub fn Grid.column_sums(self) -> List<Cents> {
+  proved require @is_within(1 << 63), @width <= 1 << 48
+  claim never panics
+  claim every sum in result { -(@height << 63) <= sum <= @height << 63 }
   claim result.size == @width,
     every column in 0..@width { result[column] == @sum_down(column, @height) }
 
-  List.filled_by(@width, column => @rows.sum(row => row[column]))
+  List.filled_by(@width, column => {
+    proof partial_sums_are_bounded(@rows, row => row.get(column) else 0, 1 << 63)
+    @rows.sum(row => row[column])
+  })
 }
 
 // Adds a last column of row totals and a last row of column totals, which meet in the grand total.
 pub fn Grid.with_totals(self) -> Grid {
+  proved require @fits_in_a_file()
+  claim never panics
+  claim terminates
+  claim result.has_room()
   claim result.height == @height + 1, result.width == @width + 1, result.adds_up()
   claim every row in 0..@height {
     every column in 0..@width { result.at(row, column) == @at(row, column) }
@@ -127,6 +168,8 @@ pub fn Grid.with_totals(self) -> Grid {
 
   across = @row_sums()
   down = @column_sums()
+  proof partial_sums_are_bounded(across, sum => sum, @width << 63)
+  prove every count in 0..=@height { count * (@width << 63) <= 1 << 112 }
   grand_total = across.sum()
   table = Grid.filled_by(@height + 1, @width + 1, (row, column) => {
     if row < @height {

@@ -14,6 +14,8 @@ pub spec fn is_neighbor(rounded: Int, exact: Int, unit: Int) -> Bool {
 
 // Returns the multiple of `unit` that's nearest to `amount`. A half goes away from zero.
 pub fn nearest_multiple(amount: Cents, unit: Unit) -> Cents {
+  require -(1 << 120) <= amount <= 1 << 120
+  claim never panics
   claim is_neighbor(result, amount, unit), -unit <= 2 * (result - amount) <= unit
 
   below = amount.floor_div(unit) * unit

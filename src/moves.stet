@@ -53,7 +53,8 @@ pub spec fn Moves.are_nearest(self) -> Bool {
 
 // The moves that round each figure by itself.
 pub fn Moves.to_nearest(exact: Grid, unit: Unit) -> Moves {
-  proved require exact.lines_sum_to_zero()
+  proved require exact.lines_sum_to_zero(), exact.has_room()
+  claim never panics
   claim result.exact == exact, result.unit == unit
   claim result.are_nearest()
 

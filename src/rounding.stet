@@ -27,7 +27,8 @@ pub spec fn distance(rounded: Grid, exact: Grid) -> Int {
 }
 
 pub fn round_table(exact: Grid, unit: Unit) -> Grid {
-  proved require exact.adds_up()
+  proved require exact.adds_up(), exact.has_room()
+  claim never panics
   claim terminates
   claim is_rounding(result, exact, unit)
   claim every rival: Grid {
@@ -73,6 +74,8 @@ pub fn round_table(exact: Grid, unit: Unit) -> Grid {
 // A table adds up just when this makes every row and column sum to zero, so its totals can be
 // rounded like any other figure. Doing it twice gives the table back.
 fn with_totals_negated(table: Grid) -> Grid {
+  proved require table.is_within(1 << 121)
+  claim never panics
   claim has_totals_negated(result, table)
   claim if table.adds_up() { result.lines_sum_to_zero() }
   claim if table.lines_sum_to_zero() and table.height > 0 and table.width > 0 { result.adds_up() }

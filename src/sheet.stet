@@ -4,12 +4,15 @@ import unicode
 import ./grid { Grid }
 import ./money { Cents }
 
-pub data Sheet {
-  corner: Text,  // the heading above the classes
-  classes: List<Text>,
-  funds: List<Text>,
-  gifts: Grid,
-} where classes.size == gifts.height, funds.size == gifts.width
+part proofs/sheet
+
+pub type Sheet {
+  pub readonly corner: Text,  // the heading above the classes
+  pub readonly classes: List<Text>,
+  pub readonly funds: List<Text>,
+  pub readonly gifts: Grid,
+}
+  claim @classes.size == @gifts.height, @funds.size == @gifts.width, @gifts.fits_in_a_file()
 
 pub data Problem { line: Int?, message: Text }
 
@@ -44,6 +47,13 @@ pub fn read(text: Str) -> Sheet {
 
   var class_keys = Set<Text>(), classes = List<Text>(), amounts = List<List<Cents>>()
   while next_row(edit reader) is some(row) {
+    invariant amounts.size == classes.size
+    invariant every gifts in amounts {
+      gifts.size == funds.size and every gift in gifts { -(1 << 63) <= gift <= 1 << 63 }
+    }
+
+    invariant (classes.size + 1) * (funds.size + 1) + unread(reader) <= strict.size + 1
+
     row.check_name("class", row.cells[0], edit class_keys)
     classes.push(row.cells[0])
     amounts.push(row.amounts(funds))
@@ -55,12 +65,21 @@ pub fn read(text: Str) -> Sheet {
 }
 
 fn next_row(edit reader: csv.Reader) -> Row? {
+  claim if succeeds and result is some(row) {
+    row.cells.size + unread(reader) <= unread(old reader)
+  }
+
+  claim if succeeds { unread(reader) <= unread(old reader) }
+
   loop {
+    invariant unread(reader) <= unread(old reader)
+
     has_row = reader.next() catch e {
       fail Problem { line: e.line, message: e.kind.message().text() }
     }
 
     if not has_row { return none }
+    proof each_cell_has_a_byte(reader.row, reader.row.size)
     cells = reader.row.map(cell => copy unicode.trim(cell))
     if cells.any(cell => not cell.is_empty()) { return Row { line: reader.line, cells } }
   }
@@ -79,6 +98,11 @@ fn Row.check_name(self, kind: Str, name: Str, edit seen: Set<Text>) {
 }
 
 fn Row.amounts(self, funds: [Text]) -> List<Cents> {
+  claim if succeeds { result.size == funds.size and @cells.size == funds.size + 1 }
+  claim if succeeds {
+    every gift in result { -(1 << 63) <= gift <= 1 << 63 }
+  }
+
   cells = @cells[1..]
   if cells.size != funds.size {
     hint = if cells.size > funds.size { " (an amount with a comma needs quotes)" } else { "" }

@@ -65,3 +65,17 @@ pub proof fn all_are_zero(
   no_term_is_negative(high_count, high)
   no_term_is_negative(low_count, at => -low(at))
 }
+
+// A sum overflows if any of its running totals does.
+pub proof fn partial_sums_are_bounded<T: Exact>(items: [T], term: fn(T) -> Int, limit: Int) {
+  require every item in items { -limit <= term(item) <= limit }
+  claim every count in 0..=items.size {
+    -count * limit <= items[..count].sum(term) <= count * limit
+  }
+
+  prove every count in 0..=items.size {
+    -count * limit <= items[..count].sum(term) <= count * limit
+  } by {
+    sum_bounds(items[..count], term, -limit, limit)
+  }
+}
