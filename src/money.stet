@@ -1,6 +1,8 @@
 // Exact amounts of money, and how they're read and written.
 import decimal
 
+part proofs/money
+
 // An amount that's read has 64 bits, so 128 leave room for the totals of any table.
 pub type Cents = i128
 
@@ -33,24 +35,62 @@ pub table Unreadable | reason: Str {
   too_large          | "is too large"
 }
 
-// Reads dollars, with an optional minus sign, dollar sign, commas between thousands, and cents.
+spec fn are_digits(text: [u8]) -> Bool {
+  text.size > 0 and every byte in text { '0' <= byte <= '9' }
+}
+
+// The cents that a text stands for, however many that is. It has an optional minus sign, an
+// optional dollar sign, the dollars, and then an optional point with one or two digits. The dollars
+// are plain digits, or else have a comma before every three and no leading zero.
+pub spec fn cents_in(text: [u8]) -> Int fails Unreadable {
+  unsigned = text.strip_prefix("-") else text
+  (dollars, fraction) = (unsigned.strip_prefix("$") else unsigned).cut('.')
+  digits = dollars.filter(byte => byte != ',')
+  if not are_digits(digits) { fail :malformed }
+  whole = value_of_digits(digits, 10)
+  if dollars != digits and dollars != decimal_with_commas(whole) { fail :malformed }
+
+  var cents = 100 * whole
+  if fraction is some(places) {
+    if not are_digits(places) { fail :malformed }
+    if places.size > 2 { fail :part_of_cent }
+    cents += 10 * digit_of(places[0])
+    if places.size == 2 { cents += digit_of(places[1]) }
+  }
+
+  if unsigned == text { cents } else { -cents }
+}
+
 // Anything that may mean another amount is refused, such as 12,50 or a spreadsheet's 1.23E+11.
 pub fn read(text: Str) -> Int {
+  claim never panics
+  claim terminates
+  claim if cents_in(text) fails reason { fails reason }
+  claim if cents_in(text) returns exact {
+    if -(1 << 63) <= exact < 1 << 63 { succeeds and result == exact } else { fails :too_large }
+  }
+
   is_negative = text.starts_with("-")
   (dollars, fraction) = text.trim_prefix("-").trim_prefix("$").cut('.')
   cents = fraction else "00"
   digits = dollars.replace(",", "")
+  proof replacing_commas_drops_them(dollars)
   if not is_digits(digits) or not is_digits(cents) { fail Unreadable.malformed }
+  proof one_decimal(digits)
   if dollars != digits and (dollars != digits.with_commas() or digits.starts_with("0")) {
     fail Unreadable.malformed
   }
 
   if cents.size > 2 { fail Unreadable.part_of_cent }
-  sign = if is_negative { "-" } else { "" }
-  decimal.read("{sign}{digits}.{cents}", 2) else fail Unreadable.too_large
+  whole = digits.parse_digits(10) else fail Unreadable.too_large
+  pennies = if cents.size == 2 { Int(cents[1] - '0') } else { 0 }
+  amount = i128(whole) * 100 + Int(cents[0] - '0') * 10 + pennies
+  Int.of(if is_negative { -amount } else { amount }) else fail Unreadable.too_large
 }
 
 fn is_digits(text: Str) -> Bool {
+  claim result == are_digits(text)
+
   not text.is_empty() and text.bytes.all(byte => byte.is_digit())
 }
 
