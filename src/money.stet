@@ -1,6 +1,4 @@
 // Exact amounts of money, and how they're read and written.
-import decimal
-
 part proofs/money
 
 // An amount that's read has 64 bits, so 128 leave room for the totals of any table.
@@ -94,17 +92,54 @@ fn is_digits(text: Str) -> Bool {
   not text.is_empty() and text.bytes.all(byte => byte.is_digit())
 }
 
+pub spec fn spells(text: [u8], amount: Int) -> Bool {
+  cents_in(text) returns cents and cents == amount
+}
+
+pub spec fn spells_change(text: [u8], amount: Int) -> Bool {
+  if amount > 0 {
+    text.strip_prefix("+") is some(rest) and spells(rest, amount)
+  } else {
+    spells(text, amount)
+  }
+}
+
 // Writes an amount as 1,250.00.
-pub fn with_cents(amount: Cents) -> Text { decimal.text(amount, 2).with_commas() }
+pub fn with_cents(amount: Cents) -> Text {
+  claim never panics
+  claim terminates
+  claim spells(result, amount), result.size <= 64
+
+  proof written_amounts_read_back(amount)
+  "{in_dollars(amount)}.{Int((amount % 100).abs()).zero_pad(2)}"
+}
 
 // Writes a multiple of `unit`, leaving off the cents if no multiple has any.
 pub fn in_unit(amount: Cents, unit: Unit) -> Text {
   require amount % unit == 0
+  claim never panics
+  claim terminates
+  claim spells(result, amount), result.size <= 64
 
-  if unit % 100 == 0 { decimal.text(amount / 100, 0).with_commas() } else { with_cents(amount) }
+  proof written_amounts_read_back(amount)
+  prove if unit % 100 == 0 { amount % 100 == 0 }
+  if unit % 100 == 0 { in_dollars(amount) } else { with_cents(amount) }
 }
 
 // Writes a change as +250.00, -250.00 or 0.00.
 pub fn as_change(amount: Cents) -> Text {
+  claim never panics
+  claim terminates
+  claim spells_change(result, amount)
+
   if amount > 0 { "+{with_cents(amount)}" } else { with_cents(amount) }
+}
+
+// Writes an amount's sign and its whole dollars.
+fn in_dollars(amount: Cents) -> Text {
+  claim never panics
+  claim result == dollars_text(amount), result.size <= 60
+
+  dollars = "{(amount / 100).abs()}".with_commas()
+  if amount < 0 { "-{dollars}" } else { dollars }
 }

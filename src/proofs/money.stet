@@ -13,3 +13,23 @@ proof fn replacing_commas_drops_them(text: [u8]) {
     prove every byte in text { byte != ',' }
   }
 }
+
+spec fn dollars_text(amount: Int) -> [u8] {
+  (if amount < 0 { "-".bytes } else { [] }) + decimal_with_commas(amount.abs() / 100)
+}
+
+proof fn written_amounts_read_back(amount: Int) {
+  spec dollars = amount.abs() / 100
+  spec cents = amount.abs() % 100
+  claim spells(dollars_text(amount) + ['.'] + zero_padded(cents, 2), amount)
+  claim if amount % 100 == 0 { spells(dollars_text(amount), amount) }
+
+  decimal_without_commas(dollars)
+  decimal_back(dollars)
+  prove zero_padded(cents, 2) == [u8('0' + cents / 10), u8('0' + cents % 10)]
+  spec grouped = decimal_with_commas(dollars)
+  prove are_digits(decimal(dollars))
+  prove '0' <= grouped[0] <= '9'
+  prove grouped.cut('.') == (grouped, none)
+  prove (grouped + ['.'] + zero_padded(cents, 2)).cut('.') == (grouped, some(zero_padded(cents, 2)))
+}
