@@ -33,6 +33,16 @@ pub spec fn Grid.adds_up(self) -> Bool {
     and (every column in 0..@width { @sum_down(column, @height - 1) == @at(@height - 1, column) })
 }
 
+// It's `gifts`, with a row and a column more for their totals.
+pub spec fn Grid.is_with_totals(self, gifts: Grid) -> Bool {
+  @height == gifts.height + 1
+    and @width == gifts.width + 1
+    and @adds_up()
+    and every row in 0..gifts.height {
+      every column in 0..gifts.width { @at(row, column) == gifts.at(row, column) }
+    }
+}
+
 pub spec fn Grid.lines_sum_to_zero(self) -> Bool {
   (every row in 0..@height { @sum_across(row, @width) == 0 })
     and (every column in 0..@width { @sum_down(column, @height) == 0 })
@@ -161,10 +171,7 @@ pub fn Grid.with_totals(self) -> Grid {
   claim never panics
   claim terminates
   claim result.has_room()
-  claim result.height == @height + 1, result.width == @width + 1, result.adds_up()
-  claim every row in 0..@height {
-    every column in 0..@width { result.at(row, column) == @at(row, column) }
-  }
+  claim result.is_with_totals(self)
 
   across = @row_sums()
   down = @column_sums()

@@ -1,8 +1,8 @@
 // Lays out the rounded table, and a second table of how far each figure moved.
 import unicode
+import ./figures { Figures }
 import ./grid { Grid }
 import ./money { Cents, Unit }
-import ./rounding
 import ./sheet { Sheet }
 
 data Section { title: Text, rows: List<List<Text>> }
@@ -10,23 +10,18 @@ data Section { title: Text, rows: List<List<Text>> }
 pub type Report { sections: List<Section>, summary: Text }
 
 pub fn Report.of(sheet: Sheet, unit: Unit) -> Report {
-  exact = sheet.gifts.with_totals()
-  rounded = rounding.round_table(exact, unit)
-  moves = Grid.filled_by(exact.height, exact.width, (row, column) => {
-    rounded.rows[row][column] - exact.rows[row][column]
-  })
-
+  figures = Figures.of(sheet.gifts, unit)
   published = Section {
     title: "Gifts in dollars, rounded to multiples of ${money.in_unit(unit, unit)}",
-    rows: labeled(sheet, rounded, amount => money.in_unit(amount, unit)),
+    rows: labeled(sheet, figures.rounded, amount => money.in_unit(amount, unit)),
   }
 
   moved = Section {
     title: "How far each figure moved, in dollars (rounded minus exact)",
-    rows: labeled(sheet, moves, money.as_change),
+    rows: labeled(sheet, figures.moves, money.as_change),
   }
 
-  Report { sections: [published, moved], summary: summary_of(moves) }
+  Report { sections: [published, moved], summary: summary_of(figures) }
 }
 
 // Writes out a table that has totals, with the funds above it and the classes beside it.
@@ -36,11 +31,10 @@ fn labeled(sheet: Sheet, table: Grid, write: fn(Cents) -> Text) -> List<List<Tex
   rows
 }
 
-fn summary_of(moves: Grid) -> Text {
-  distances = moves.rows.flat_map(row => row.map(move => move.abs()))
-  largest = distances.max() else panic("a table has a grand total")
-  in_all = money.with_cents(distances.sum())
-  "The figures moved ${in_all} in all, and the largest move was ${money.with_cents(largest)}."
+fn summary_of(figures: Figures) -> Text {
+  in_all = money.with_cents(figures.moved_in_all)
+  largest = money.with_cents(figures.largest_move)
+  "The figures moved ${in_all} in all, and the largest move was ${largest}."
 }
 
 pub fn Report.text(self) -> Text {
