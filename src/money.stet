@@ -93,10 +93,12 @@ fn is_digits(text: Str) -> Bool {
 }
 
 pub spec fn spells(text: [u8], amount: Int) -> Bool {
+  opaque
   cents_in(text) returns cents and cents == amount
 }
 
 pub spec fn spells_change(text: [u8], amount: Int) -> Bool {
+  opaque
   if amount > 0 {
     text.strip_prefix("+") is some(rest) and spells(rest, amount)
   } else {

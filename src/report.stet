@@ -9,7 +9,48 @@ data Section { title: Text, rows: List<List<Text>> }
 
 pub type Report { sections: List<Section>, summary: Text }
 
+// The funds are above the table and the classes beside it, in the sheet's order.
+spec fn Section.has_labels(self, sheet: Sheet) -> Bool {
+  (height, width) = (sheet.classes.size, sheet.funds.size)
+  @rows.size == height + 2
+    and (every row in @rows { row.size == width + 2 })
+    and @rows[0][0] == sheet.corner
+    and (every column, fund in sheet.funds { @rows[0][column + 1] == fund })
+    and (every row, class in sheet.classes { @rows[row + 1][0] == class })
+    and @rows[0][width + 1] == "Total"
+    and @rows[height + 1][0] == "Total"
+}
+
+// What's written for a figure, counting from the first class and the first fund.
+spec fn Section.cell(self, row: Int, column: Int) -> [u8] {
+  if @rows.get(row + 1) is some(cells) and cells.get(column + 1) is some(cell) {
+    cell.bytes
+  } else {
+    []
+  }
+}
+
 pub fn Report.of(sheet: Sheet, unit: Unit) -> Report {
+  spec true_figures = Figures.of(sheet.gifts, unit)
+  claim never panics
+  claim terminates
+  claim result.sections.size == 2, every section in result.sections { section.has_labels(sheet) }
+  claim every row in 0..=sheet.classes.size {
+    every column in 0..=sheet.funds.size {
+      money.spells(result.sections[0].cell(row, column), true_figures.rounded.at(row, column))
+        and money.spells_change(
+          result.sections[1].cell(row, column),
+          true_figures.moves.at(row, column),
+        )
+    }
+  }
+
+  claim result.sections[0].title
+    == "Gifts in dollars, rounded to multiples of ${money.in_unit(unit, unit)}"
+  spec in_all = money.with_cents(true_figures.moved_in_all)
+  spec largest = money.with_cents(true_figures.largest_move)
+  claim result.summary == "The figures moved ${in_all} in all, and the largest move was ${largest}."
+
   figures = Figures.of(sheet.gifts, unit)
   published = Section {
     title: "Gifts in dollars, rounded to multiples of ${money.in_unit(unit, unit)}",
@@ -21,13 +62,42 @@ pub fn Report.of(sheet: Sheet, unit: Unit) -> Report {
     rows: labeled(sheet, figures.moves, money.as_change),
   }
 
+  prove every row in 0..figures.rounded.height {
+    every column in 0..figures.rounded.width {
+      money.spells(published.cell(row, column), figures.rounded.at(row, column))
+    }
+  } by {
+    prove published.rows[row + 1][column + 1]
+      == money.in_unit(figures.rounded.rows[row][column], unit)
+  }
+
+  prove every row in 0..figures.moves.height {
+    every column in 0..figures.moves.width {
+      money.spells_change(moved.cell(row, column), figures.moves.at(row, column))
+    }
+  } by {
+    prove moved.rows[row + 1][column + 1] == money.as_change(figures.moves.rows[row][column])
+  }
+
   Report { sections: [published, moved], summary: summary_of(figures) }
 }
 
 // Writes out a table that has totals, with the funds above it and the classes beside it.
-fn labeled(sheet: Sheet, table: Grid, write: fn(Cents) -> Text) -> List<List<Text>> {
+inline fn labeled(sheet: Sheet, table: Grid, write: fn(Cents) -> Text) -> List<List<Text>> {
   var rows: List<List<Text>> = [[sheet.corner] + sheet.funds + ["Total"]]
-  for row, label in sheet.classes + ["Total"] { rows.push([label] + table.rows[row].map(write)) }
+  for row, label in sheet.classes + ["Total"] {
+    invariant rows.size == row + 1, rows[0] == [sheet.corner] + sheet.funds + ["Total"]
+    invariant every above in 0..row {
+      rows[above + 1].size == table.width + 1
+        and rows[above + 1][0] == (sheet.classes + ["Total"])[above]
+        and every column in 0..table.width {
+          rows[above + 1][column + 1] == write(table.rows[above][column])
+        }
+    }
+
+    rows.push([label] + table.rows[row].map(write))
+  }
+
   rows
 }
 
