@@ -31,10 +31,48 @@ const names_of_totals: List<Text> = [
 // A row that isn't blank, with the spaces around its cells removed.
 data Row { line: Int, cells: List<Text> } where cells.size > 0
 
+// The rows of a CSV text that aren't blank, without the spaces around their cells.
+spec fn rows_in(text: [u8]) -> List<List<List<u8>>> {
+  csv.table_of(text, ',').map(row => row.map(trimmed)).filter(row => row.any(cell => cell.size > 0))
+}
+
+spec fn trimmed(cell: [u8]) -> List<u8> {
+  if cell.size <= 1 << 48 and cell.utf8() is some(text) { unicode.trim(text).bytes } else { cell }
+}
+
+spec fn is_gift(cell: [u8], gift: Int) -> Bool {
+  if cell.size == 0 { gift == 0 } else { money.spells(cell, gift) }
+}
+
+// The cells are a class's name and its gifts.
+spec fn is_class(cells: [List<u8>], name: Str, gifts: [Cents]) -> Bool {
+  cells.size == gifts.size + 1
+    and cells[0] == name.bytes
+    and every at, gift in gifts { is_gift(cells[at + 1], gift) }
+}
+
+// The sheet has all that's in these rows, in the same places, and nothing else.
+spec fn Sheet.is_from(self, rows: [List<List<u8>>]) -> Bool {
+  rows.size == @classes.size + 1
+    and rows[0] == bytes_of([@corner] + @funds)
+    and every row, class in @classes { is_class(rows[row + 1], class, @gifts.rows[row]) }
+}
+
+spec fn bytes_of(cells: [Text]) -> List<List<u8>> { cells.map(cell => cell.bytes) }
+
+fn without_spaces_around_quotes(text: Str) -> Text {
+  csv.repair(text, ',', csv.Leniency { trim_around_quotes: true })
+}
+
 // Each row is checked before the next is read, so that the first mistake is the one that's
 // reported.
 pub fn read(text: Str) -> Sheet {
-  strict = csv.repair(text, ',', csv.Leniency { trim_around_quotes: true })
+  claim if succeeds {
+    result.is_from(rows_in(csv.without_bom(without_spaces_around_quotes(text), true)))
+  }
+
+  strict = without_spaces_around_quotes(text)
+  spec rows = rows_in(csv.without_bom(strict, true))
   var reader = csv.reader(strict, ',')
   header = next_row(edit reader) else fail Problem { line: none, message: "the table is empty" }
   funds = header.cells[1..]
@@ -47,7 +85,9 @@ pub fn read(text: Str) -> Sheet {
 
   var class_keys = Set<Text>(), classes = List<Text>(), amounts = List<List<Cents>>()
   while next_row(edit reader) is some(row) {
-    invariant amounts.size == classes.size
+    invariant amounts.size == classes.size, is_plain(reader)
+    invariant classes.size < rows.size, rows_in(reader.remaining()) == rows[classes.size + 1..]
+    invariant every at, class in classes { is_class(rows[at + 1], class, amounts[at]) }
     invariant every gifts in amounts {
       gifts.size == funds.size and every gift in gifts { -(1 << 63) <= gift <= 1 << 63 }
     }
@@ -65,6 +105,13 @@ pub fn read(text: Str) -> Sheet {
 }
 
 fn next_row(edit reader: csv.Reader) -> Row? {
+  proved require is_plain(reader)
+  claim is_plain(reader)
+  claim if succeeds and result is none { rows_in((old reader).remaining()).size == 0 }
+  claim if succeeds and result is some(row) {
+    rows_in((old reader).remaining()) == [bytes_of(row.cells)] + rows_in(reader.remaining())
+  }
+
   claim if succeeds and result is some(row) {
     row.cells.size + unread(reader) <= unread(old reader)
   }
@@ -72,8 +119,10 @@ fn next_row(edit reader: csv.Reader) -> Row? {
   claim if succeeds { unread(reader) <= unread(old reader) }
 
   loop {
-    invariant unread(reader) <= unread(old reader)
+    invariant unread(reader) <= unread(old reader), is_plain(reader)
+    invariant rows_in(reader.remaining()) == rows_in((old reader).remaining())
 
+    spec records = csv.table_of(reader.remaining(), ',')
     has_row = reader.next() catch e {
       fail Problem { line: e.line, message: e.kind.message().text() }
     }
@@ -81,6 +130,11 @@ fn next_row(edit reader: csv.Reader) -> Row? {
     if not has_row { return none }
     proof each_cell_has_a_byte(reader.row, reader.row.size)
     cells = reader.row.map(cell => copy unicode.trim(cell))
+    prove records == [records[0]] + csv.table_of(reader.remaining(), ',')
+    prove records[0].size == cells.size
+    prove every at in 0..cells.size { records[0][at] == reader.row[at].bytes }
+    prove every at in 0..cells.size { trimmed(records[0][at]) == cells[at].bytes }
+    prove records[0].map(trimmed) == bytes_of(cells)
     if cells.any(cell => not cell.is_empty()) { return Row { line: reader.line, cells } }
   }
 }
@@ -98,6 +152,7 @@ fn Row.check_name(self, kind: Str, name: Str, edit seen: Set<Text>) {
 }
 
 fn Row.amounts(self, funds: [Text]) -> List<Cents> {
+  claim if succeeds { is_class(bytes_of(@cells), @cells[0], result) }
   claim if succeeds { result.size == funds.size and @cells.size == funds.size + 1 }
   claim if succeeds {
     every gift in result { -(1 << 63) <= gift <= 1 << 63 }

@@ -9,3 +9,8 @@ proof fn each_cell_has_a_byte(row: [Text], count: Int) {
   require 0 <= count <= row.size
   claim csv.row_bytes(row, count) >= count
 }
+
+// It splits at commas, and skips blank lines.
+spec fn is_plain(reader: csv.Reader) -> Bool {
+  reader.separator_byte() == ',' and not reader.is_exact()
+}
