@@ -21,17 +21,36 @@ Options is cli.Cli { file as "FILE", unit as "-u --unit DOLLARS" }
 type Failure = bad_table(Text) | bad_unit(Text) | read_failed(Text) | write_failed(Text)
 
 fn read_unit(text: Str) -> Unit {
+  claim if succeeds { money.spells(text, result) }
+
   cents = money.read(text) catch e { fail Failure.bad_unit("--unit \"{text}\" {e.reason}") }
   Unit.of(cents) else fail Failure.bad_unit("--unit has to be more than zero")
 }
 
 fn read_sheet(file: cli.FileOrDash?) -> sheet.Sheet {
+  claim if succeeds {
+    any io.Reader.read_all(_, _) returned bytes {
+      bytes.utf8() is some(text) and sheet.read(text) returns read and identical(read, result)
+    }
+  }
+
   bytes = io.reader_or_stdin(file?.path()).read_all() catch e { fail Failure.read_failed("{e}") }
   text = bytes.utf8() else fail Failure.bad_table("the table has to be saved as CSV in UTF-8")
   sheet.read(text) catch e { fail Failure.bad_table("{e}") }
 }
 
 fn run(options: Options) {
+  // A bad table prints no figures.
+  claim before io.with_stdout(_) { read_sheet returned _ }
+
+  // What's printed is the report on the table that was read, in the unit that was asked for.
+  claim if succeeds {
+    any read_sheet(file) returned table {
+      file == options.file
+        and io.printed() == Report.of(table, read_unit(options.unit)).text().bytes
+    }
+  }
+
   unit = read_unit(options.unit)
   output = Report.of(read_sheet(options.file), unit).text()
   io.with_stdout(add => add(output)) catch e {

@@ -8,6 +8,7 @@ import ./sheet { Sheet }
 data Section { title: Text, rows: List<List<Text>> }
 
 pub type Report { sections: List<Section>, summary: Text }
+  claim every section in @sections { section.rows.size > 0 and section.rows[0].size > 0 }
 
 // The funds are above the table and the classes beside it, in the sheet's order.
 spec fn Section.has_labels(self, sheet: Sheet) -> Bool {
@@ -108,6 +109,9 @@ fn summary_of(figures: Figures) -> Text {
 }
 
 pub fn Report.text(self) -> Text {
+  claim never panics
+  claim terminates
+
   var text = ""
   for section in @sections {
     var alignments = List.filled(section.rows[0].size, unicode.Align.right)

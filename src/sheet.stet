@@ -67,6 +67,8 @@ fn without_spaces_around_quotes(text: Str) -> Text {
 // Each row is checked before the next is read, so that the first mistake is the one that's
 // reported.
 pub fn read(text: Str) -> Sheet {
+  claim never panics
+  claim terminates
   claim if succeeds {
     result.is_from(rows_in(csv.without_bom(without_spaces_around_quotes(text), true)))
   }
