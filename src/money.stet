@@ -124,7 +124,6 @@ pub fn in_unit(amount: Cents, unit: Unit) -> Text {
   claim spells(result, amount), result.size <= 64
 
   proof written_amounts_read_back(amount)
-  prove if unit % 100 == 0 { amount % 100 == 0 }
   if unit % 100 == 0 { in_dollars(amount) } else { with_cents(amount) }
 }
 

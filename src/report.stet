@@ -88,6 +88,8 @@ inline fn labeled(sheet: Sheet, table: Grid, write: fn(Cents) -> Text) -> List<L
   var rows: List<List<Text>> = [[sheet.corner] + sheet.funds + ["Total"]]
   for row, label in sheet.classes + ["Total"] {
     invariant rows.size == row + 1, rows[0] == [sheet.corner] + sheet.funds + ["Total"]
+
+    // Each row so far is its label, and then its figures.
     invariant every above in 0..row {
       rows[above + 1].size == table.width + 1
         and rows[above + 1][0] == (sheet.classes + ["Total"])[above]

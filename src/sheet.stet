@@ -89,6 +89,8 @@ pub fn read(text: Str) -> Sheet {
   while next_row(edit reader) is some(row) {
     invariant amounts.size == classes.size, is_plain(reader)
     invariant classes.size < rows.size, rows_in(reader.remaining()) == rows[classes.size + 1..]
+
+    // Each class so far is the one on its own row of the file.
     invariant every at, class in classes { is_class(rows[at + 1], class, amounts[at]) }
     invariant every gifts in amounts {
       gifts.size == funds.size and every gift in gifts { -(1 << 63) <= gift <= 1 << 63 }
@@ -134,7 +136,6 @@ fn next_row(edit reader: csv.Reader) -> Row? {
     cells = reader.row.map(cell => copy unicode.trim(cell))
     prove records == [records[0]] + csv.table_of(reader.remaining(), ',')
     prove records[0].size == cells.size
-    prove every at in 0..cells.size { records[0][at] == reader.row[at].bytes }
     prove every at in 0..cells.size { trimmed(records[0][at]) == cells[at].bytes }
     prove records[0].map(trimmed) == bytes_of(cells)
     if cells.any(cell => not cell.is_empty()) { return Row { line: reader.line, cells } }

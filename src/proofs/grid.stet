@@ -72,10 +72,4 @@ pub proof fn partial_sums_are_bounded<T: Exact>(items: [T], term: fn(T) -> Int, 
   claim every count in 0..=items.size {
     -count * limit <= items[..count].sum(term) <= count * limit
   }
-
-  prove every count in 0..=items.size {
-    -count * limit <= items[..count].sum(term) <= count * limit
-  } by {
-    sum_bounds(items[..count], term, -limit, limit)
-  }
 }
