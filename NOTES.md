@@ -22,7 +22,7 @@
 - Among equally close roundings, the choice depends only on the amounts, the unit, and the order of
   the rows and columns.
 - A table needs at least one class and one fund, and each row needs a cell for every fund. Blank
-  rows are skipped, and spaces around a cell are ignored.
+  rows are skipped, and spaces around a cell are ignored, even if it's in quotes.
 - The first row is always taken as the funds' names, even if they're numbers.
 - Each class and each fund needs a name of its own, ignoring case.
 - A class or fund with a name such as "Total" or "All funds" is refused, so that totals aren't
@@ -31,4 +31,5 @@
 - An amount or a unit has to fit in 64 bits of cents, which is about 92 quadrillion dollars.
 - The rounded figures are printed with cents only if the unit isn't a whole number of dollars.
 - A control character in a name is printed as U+FFFD.
-- A bad table prints its first mistake, and no figures.
+- A bad table prints its first mistake, and no figures. A file that isn't UTF-8 is refused as a
+  whole, before any other mistake is looked for.

@@ -40,8 +40,8 @@ The unit is any amount from one cent up.
 It exits with 1 for a mistake in the table, 2 for a bad option or a file that can't be read, and 3
 if the output can't be written.
 
-A table of 100 classes by 100 funds takes about 10 ms, and one of 1,000 by 1,000 about 7 seconds.
-A table made to be hard takes longer: one of 100 by 1,000 took 12 seconds.
+A table of 100 classes by 100 funds takes 10 to 20 ms, and one of 1,000 by 1,000 from 7 to 17
+seconds. A table made to be hard takes longer: one of 100 by 1,000 took 12 seconds.
 
 ## How it works
 
@@ -51,23 +51,48 @@ the top of src/rounding.stet, the method is in src/balance.stet, and the lemmas 
 
 ## What's proved
 
-These hold for every table of amounts and every unit, between reading the amounts and printing them.
+These hold for every table and every unit.
 
-- The exact totals are the sums of the gifts.
+**Reading**
+- An amount is read as exactly the cents that it spells. It's refused if, and only if, it's
+  malformed, has more than two decimal places, or doesn't fit in 64 bits of cents. `cents_in` in
+  src/money.stet defines the spellings.
+- A table that's accepted has the file's own names and gifts, each in its place. Only blank rows are
+  left out, and a blank cell is zero.
+
+**Rounding**
+- The exact totals are the sums of those gifts.
 - Each rounded row and column adds up to its rounded total, and both sets of totals add up to the
   grand total.
 - Every figure, totals included, lands on the multiple just above or just below its true value. One
   that's on a multiple stays put, and a gift never becomes a loss.
 - No other table that keeps those rules moves the figures less in all, counting entries and totals
   alike.
-- The search for that rounding always finishes with an answer, and never overflows or panics.
+- The figures depend only on the amounts, their order and the unit, so the names play no part.
 
-## What's only tested, or checked at run time
+**Reporting**
+- Each move is the rounded figure less the true one. The summary gives the sum of the moves' sizes,
+  and the largest of them.
+- Each cell of the two tables spells its figure or its move to the cent, and is in the row and the
+  column of its own class and fund.
+- A run that succeeds has printed that report and nothing else, so the same table and unit print the
+  same report. No report is printed unless the table was accepted.
 
-- Reading the CSV file and the amounts, passing them to the rounding, and printing the figures,
-  their moves and the summary are tested. So is getting the same output twice.
-- The rounding is also tested against trying every possibility on small tables, and against a
-  library's flow solver on larger ones.
-- The code that adds up the table before the search, and applies its answer afterward, has its
-  indexes and overflow checked at run time. Its sums have 128 bits, and amounts have 64, so no table
-  that fits in memory overflows them.
+**Finishing**
+- Reading the table's text, rounding it and laying out the report always finish, and never overflow
+  or panic. So every table that's accepted gets a rounding.
+
+The proofs take as given the claims of Stet's own libraries (std, csv and unicode), which are proved
+separately, and that memory and time don't run out. They assume nothing about this program's code.
+
+## What's only tested
+
+- That a valid table is accepted, that a bad name is refused, and which mistake is reported.
+- Dropping the spaces around a quoted cell. The proof of reading starts from the text after that.
+- Turning the report's titles, cells and summary into lines of aligned text, in `Report.text`.
+- How a figure is styled: that it has commas, and when it has cents. Its value is proved.
+- Which of several equally close roundings is chosen. The tests record the choice for some tables.
+- Parsing the options, opening the file, the messages and the exit codes.
+
+The tests also follow drawn tables from their CSV to the printed report. They compare the rounding
+with trying every possibility on small tables, and with a library's flow solver on larger ones.
