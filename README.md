@@ -75,8 +75,8 @@ These hold for every table and every unit.
   and the largest of them.
 - Each cell of the two tables spells its figure or its move to the cent, and is in the row and the
   column of its own class and fund.
-- A run that succeeds has printed that report and nothing else, so the same table and unit print the
-  same report. No report is printed unless the table was accepted.
+- Given its options, the command either fails or prints that report and nothing else, so the same
+  table and unit print the same report. No report is printed unless the table was accepted.
 
 **Finishing**
 - Reading the table's text, rounding it and laying out the report always finish, and never overflow
