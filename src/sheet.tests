@@ -53,6 +53,14 @@ test "totals in the file aren't counted as gifts" {
     == `line 3: leave out "Grand Total", since the totals are worked out for you`
 }
 
+test "a name can't hide behind an invisible character or its spacing" {
+  expect refusal("Class,A\n1975,1\nTotal\u{200e},1").starts_with("line 3: leave out")
+  expect refusal("Class,A\n1975,1\nGrand  Total,1").starts_with("line 3: leave out")
+  expect refusal("Class,A,\"Grand\nTotal\"\n1975,1,1").starts_with("line 1: leave out")
+  expect refusal("Class,A\n1975,1\n\u{feff}1975,1").ends_with("appears twice")
+  expect refusal("Class,A\n1975,1\n\u{200e},1") == "line 3: a class has no name"
+}
+
 test "a row needs one readable amount for each fund" {
   expect refusal("Class,A,B\n1975,1") == "line 2: expected 2 amounts, but found 1"
   expect refusal("Class,A\n1975,1,200")
