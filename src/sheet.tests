@@ -1,3 +1,5 @@
+import unicode
+
 fn refusal(text: Str) -> Text {
   _ = read(text) catch e { return "{e}" }
   "accepted"
@@ -59,6 +61,52 @@ test "a name can't hide behind an invisible character or its spacing" {
   expect refusal("Class,A,\"Grand\nTotal\"\n1975,1,1").starts_with("line 1: leave out")
   expect refusal("Class,A\n1975,1\n\u{feff}1975,1").ends_with("appears twice")
   expect refusal("Class,A\n1975,1\n\u{200e},1") == "line 3: a class has no name"
+}
+
+// Why a table is refused if it has these names, which are tried both as classes and as funds.
+fn verdict_on(names: [Text]) -> Text {
+  cells = names.map(name => "\"{name}\"")
+  as_classes = refusal("Class,A\n{cells.join(",1\n")},1")
+  as_funds = refusal("Class,{cells.join(",")}\n1975{",1".repeat(names.size)}")
+  for verdict in ["accepted", "has no name", "appears twice", "worked out for you"] {
+    if as_classes.ends_with(verdict) and as_funds.ends_with(verdict) { return verdict }
+  }
+
+  "{as_classes}, and {as_funds}"
+}
+
+// Every character in a Unicode category or with a Unicode property, such as "Zs".
+fn characters(property: Str) -> List<Char> {
+  ranges = unicode.property_ranges(property) else panic("Unicode has that property")
+  var found = List<Char>()
+  for range in ranges.chunks(2) {
+    for code in range[0]..=range[1] { found.push(Char.of(u32(code)) else panic("a character")) }
+  }
+
+  found
+}
+
+test "no invisible character makes a name, or makes it another name" {
+  for hidden in characters("Default_Ignorable_Code_Point") {
+    expect verdict_on(["{hidden} {hidden}"]) == "has no name"
+    expect verdict_on(["Café", "{hidden}Cafe{hidden}\u{301} {hidden}"]) == "appears twice"
+    expect verdict_on(["{hidden}Grand {hidden} To{hidden}tal"]) == "worked out for you"
+    expect verdict_on(["Arts{hidden}", "Arts{hidden}2"]) == "accepted"
+  }
+}
+
+test "any gap between words is the same as one space" {
+  for gap in characters("White_Space") + characters("Cc") {
+    expect verdict_on(["{gap}"]) == "has no name"
+    expect verdict_on(["Annual Fund", "Annual{gap}{gap}Fund{gap}"]) == "appears twice"
+    expect verdict_on(["Grand{gap}Total"]) == "worked out for you"
+    expect verdict_on(["Artworks", "Art{gap}works"]) == "accepted"
+  }
+}
+
+test "names that a reader can tell apart are accepted" {
+  expect verdict_on(["Resume", "Résumé", "C", "C++", "1975", "1975*", "?", "—", "図書館", "🎓"])
+    == "accepted"
 }
 
 test "a row needs one readable amount for each fund" {
