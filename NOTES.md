@@ -24,12 +24,14 @@
 - A table needs at least one class and one fund, and each row needs a cell for every fund. Blank
   rows are skipped, and spaces around a cell are ignored, even if it's in quotes.
 - The first row is always taken as the funds' names, even if they're numbers.
-- Each class and each fund needs a name of its own, ignoring case.
+- Each class and each fund needs a name of its own. Names are compared without their case or any
+  invisible characters, and any run of spaces, line breaks or control characters counts as one
+  space.
 - A class or fund with a name such as "Total" or "All funds" is refused, so that totals aren't
   counted as gifts. The list is `names_of_totals` in src/sheet.stet. Any other name is taken as real.
 - An amount that may mean something else is refused: `12,50`, `60.000`, `1.23E+11` or `(40)`.
 - An amount or a unit has to fit in 64 bits of cents, which is about 92 quadrillion dollars.
 - The rounded figures are printed with cents only if the unit isn't a whole number of dollars.
-- A control character in a name is printed as U+FFFD.
+- A control character in a name is printed as U+FFFD, and a direction mark is left out.
 - A bad table prints its first mistake, and no figures. A file that isn't UTF-8 is refused as a
   whole, before any other mistake is looked for.

@@ -144,8 +144,19 @@ fn next_row(edit reader: csv.Reader) -> Row? {
 
 fn Row.problem(self, message: Str) -> Problem { Problem { line: @line, message } }
 
+// What a reader sees of a name: its words, without their case or any invisible characters.
+fn key_of(name: Str) -> Text {
+  var visible = ""
+  for char in name.chars {
+    if unicode.is_default_ignorable(char) { continue }
+    visible.push_char(if char.is_unsafe_to_print() { ' ' } else { char })
+  }
+
+  unicode.name_key(unicode.words(visible).join(" "))
+}
+
 fn Row.check_name(self, kind: Str, name: Str, edit seen: Set<Text>) {
-  key = unicode.name_key(name)
+  key = key_of(name)
   if key.is_empty() { fail @problem("a {kind} has no name") }
   if names_of_totals.has(key.trim_suffix(":")) {
     fail @problem("leave out \"{name}\", since the totals are worked out for you")
