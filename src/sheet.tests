@@ -55,6 +55,12 @@ test "totals in the file aren't counted as gifts" {
     == `line 3: leave out "Grand Total", since the totals are worked out for you`
 }
 
+test "totals with a footnote mark or other punctuation aren't counted as gifts" {
+  label = each("Total*", "Total :", "Total ($)", "Sub-total", "GRAND-TOTAL")
+  expect refusal("Class,A\n1975,1\n{label},1")
+    == "line 3: leave out \"{label}\", since the totals are worked out for you"
+}
+
 test "a name can't hide behind an invisible character or its spacing" {
   expect refusal("Class,A\n1975,1\nTotal\u{200e},1").starts_with("line 3: leave out")
   expect refusal("Class,A\n1975,1\nGrand  Total,1").starts_with("line 3: leave out")
