@@ -71,7 +71,7 @@ test "a name can't hide behind an invisible character or its spacing" {
 
 // Why a table is refused if it has these names, which are tried both as classes and as funds.
 fn verdict_on(names: [Text]) -> Text {
-  cells = names.map(name => "\"{name}\"")
+  cells = names.map(name => "\"{name.replace("\"", "\"\"")}\"")
   as_classes = refusal("Class,A\n{cells.join(",1\n")},1")
   as_funds = refusal("Class,{cells.join(",")}\n1975{",1".repeat(names.size)}")
   for verdict in ["accepted", "has no name", "appears twice", "worked out for you"] {
@@ -107,6 +107,14 @@ test "any gap between words is the same as one space" {
     expect verdict_on(["Annual Fund", "Annual{gap}{gap}Fund{gap}"]) == "appears twice"
     expect verdict_on(["Grand{gap}Total"]) == "worked out for you"
     expect verdict_on(["Artworks", "Art{gap}works"]) == "accepted"
+  }
+}
+
+test "no punctuation or symbol disguises a name for totals, or makes one of a real name" {
+  for at, mark in characters("P") + characters("S") + ['¹', '²'] {
+    total = names_of_totals[at % names_of_totals.size]
+    expect verdict_on(["{mark}{total.replace(" ", "{mark}")} {mark}"]) == "worked out for you"
+    expect verdict_on(["S{mark}U{mark}M", "Total{mark}Wellness", "Sum{mark}41"]) == "accepted"
   }
 }
 
