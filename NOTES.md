@@ -27,8 +27,8 @@
 - Each class and each fund needs a name of its own. Names are compared without their case or any
   invisible characters, and any run of spaces, line breaks or control characters counts as one
   space.
-- A class or fund with a name such as "Total" or "All funds" is refused, so that totals aren't
-  counted as gifts. The list is `names_of_totals` in src/sheet.stet. Any other name is taken as real.
+- A class or fund with a name such as "Total" or "All funds" is refused, whatever its punctuation,
+  so that totals aren't counted as gifts. The list is `names_of_totals` in src/sheet.stet.
 - An amount that may mean something else is refused: `12,50`, `60.000`, `1.23E+11` or `(40)`.
 - An amount or a unit has to fit in 64 bits of cents, which is about 92 quadrillion dollars.
 - The rounded figures are printed with cents only if the unit isn't a whole number of dollars.

@@ -24,8 +24,8 @@ Problem is Shown {
 
 // A row or column of totals would be counted as more gifts, so these names are refused.
 const names_of_totals: List<Text> = [
-  "total", "totals", "grand total", "class total", "fund total", "total gifts", "subtotal", "sum",
-  "all classes", "all funds",
+  "total", "totals", "grand total", "class total", "fund total", "total gifts", "subtotal",
+  "sub total", "sum", "all classes", "all funds",
 ]
 
 // A row that isn't blank, with the spaces around its cells removed.
@@ -155,10 +155,16 @@ fn key_of(name: Str) -> Text {
   unicode.name_key(unicode.words(visible).join(" "))
 }
 
+// Only the words count, since such a name often has a colon, a "($)" or a footnote's mark.
+fn is_name_of_totals(key: Str) -> Bool {
+  words = unicode.split_where(key, char => not (unicode.is_letter(char) or unicode.is_digit(char)))
+  names_of_totals.has(words.filter(word => not word.is_empty()).join(" "))
+}
+
 fn Row.check_name(self, kind: Str, name: Str, edit seen: Set<Text>) {
   key = key_of(name)
   if key.is_empty() { fail @problem("a {kind} has no name") }
-  if names_of_totals.has(key.trim_suffix(":")) {
+  if is_name_of_totals(key) {
     fail @problem("leave out \"{name}\", since the totals are worked out for you")
   }
 
