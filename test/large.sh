@@ -15,6 +15,7 @@ make_table() {
         if (kind == "varied") cents = seed % 10000000 - 100000
         if (kind == "sparse") cents = seed % 5 ? 0 : seed % 7 * 25000
         if (kind == "halves") cents = 50000
+        if (kind == "small") cents = seed % 50000
         printf ",%.2f", cents / 100
       }
     }
@@ -62,15 +63,24 @@ check_report() {
     }' "$3" "$4"
 }
 
+# The slowest table here needs about a tenth of this.
+cpu_seconds=20
+
+round_gifts() (
+  ulimit -t "$cpu_seconds"
+  "$PROGRAM" --unit 1000 gifts.csv
+)
+
 try_table() {
   echo "$1 classes by $2 funds, $3"
   make_table "$1" "$2" "$3" > gifts.csv
-  "$PROGRAM" --unit 1000 gifts.csv > report
+  round_gifts > report || { echo "it failed, or took over $cpu_seconds seconds"; exit 1; }
   check_report "$1" "$2" gifts.csv report
-  "$PROGRAM" --unit 1000 gifts.csv | cmp - report  # A second run gives the same answer.
+  round_gifts | cmp - report  # A second run gives the same answer.
 }
 
 try_table 100 1000 varied
 try_table 100 1000 sparse
 try_table 100 1000 halves
 try_table 1000 10 varied
+try_table 12000 1 small
