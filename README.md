@@ -40,8 +40,9 @@ The unit is any amount from one cent up.
 It exits with 1 for a mistake in the table, 2 for a bad option or a file that can't be read, and 3
 if the output can't be written.
 
-A table of 100 classes by 100 funds takes 10 to 20 ms, and one of 1,000 by 1,000 from 7 to 17
-seconds. A table made to be hard takes longer: one of 100 by 1,000 took 12 seconds.
+A table of 100 classes by 100 funds takes 10 to 20 ms, and one of 1,000 by 1,000 about 8 seconds.
+The time can grow with the square of the number of gifts: a column of 12,000 small gifts takes about
+2 seconds, and a table of 100 by 1,000 that was made to be hard took 12.
 
 ## How it works
 

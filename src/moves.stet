@@ -69,6 +69,11 @@ pub fn Moves.to_nearest(exact: Grid, unit: Unit) -> Moves {
 
 pub fn Moves.line_count(self) -> Int { @surpluses.size }
 
+// The range of the lines that cross this one: the columns for a row, and the rows for a column.
+pub fn Moves.lines_crossing(self, line: Int) -> (Int, Int) {
+  if line < @grid.height { (@grid.height, @line_count()) } else { (0, @grid.height) }
+}
+
 // The flow from one line to another, which is 0 if they don't cross.
 pub fn Moves.flow(self, from: Int, to: Int) -> Cents {
   require 0 <= from < @line_count(), 0 <= to < @line_count()

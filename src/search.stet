@@ -6,6 +6,7 @@
 import ./grid
 import ./money { Cents }
 import ./moves { Moves }
+import ./queue { Entry, Queue }
 
 part proofs/search
 
@@ -28,15 +29,16 @@ pub fn find_shortfall(moves: Moves, prices: [Cents], start: Int) -> Search {
   claim result.is_bounded(prices), result.has_settled_no_shortfall(moves)
   claim result.start == start, result.is_sound(moves, prices), moves.surpluses[result.line] < 0
 
-  var search = Search.starting_at(start, moves.line_count())
+  var search = Search.starting_at(start, moves.line_count()), waiting = Queue()
   while moves.surpluses[search.line] >= 0 {
     invariant search.start == start, search.is_sound(moves, prices)
     invariant search.is_bounded(prices),
       search.has_settled_no_shortfall(moves),
       not search.is_settled[search.line]
+    invariant search.has_queued(waiting, search.line)
     decreases search.is_settled.count(is_settled => not is_settled)
 
-    search.settle(moves, prices)
+    search.settle(moves, prices, edit waiting)
     prove any line in 0..search.routes.size {
       search.is_reached(line) and not search.is_settled[line]
     } by {
@@ -44,7 +46,7 @@ pub fn find_shortfall(moves: Moves, prices: [Cents], start: Int) -> Search {
     }
 
     search.line =
-      search.cheapest_unsettled(moves) else panic("a surplus always leads to a shortfall")
+      search.cheapest_unsettled(edit waiting) else panic("a surplus always leads to a shortfall")
   }
 
   search
@@ -59,18 +61,22 @@ fn Search.starting_at(start: Int, line_count: Int) -> Search {
 pub fn Search.route(self, line: Int) -> Route { @routes[line] else panic("the line was reached") }
 
 // Tries each flip from the current line, and keeps those that make a route cheaper.
-fn Search.settle(edit self, moves: Moves, prices: [Cents]) {
+fn Search.settle(edit self, moves: Moves, prices: [Cents], edit waiting: Queue) {
   proved require @is_sound(moves, prices), moves.is_priced_by(prices)
   proved require @is_bounded(prices), are_bounded(prices), not @is_settled[@line]
+  proved require @has_queued(waiting, @line)
   claim never panics
+  claim @has_queued(waiting, @line), @line == old @line
   claim @is_bounded(prices), @is_settled == (old @is_settled).with_item_at(old @line, true)
   claim @is_sound(moves, prices), @start == old @start, @is_settled[@start]
 
   here = @route(@line)
   @is_settled[@line] = true
-  for next in 0..moves.line_count() {
+  (first, end) = moves.lines_crossing(@line)
+  for next in first..end {
     invariant @is_tree(moves), @is_settled[@line], @is_settled[@start], @routes[@line] == here
     invariant @has_true_costs(moves, prices), @is_in_order(), @is_bounded(prices)
+    invariant @has_queued(waiting, @line)
     invariant every from in 0..@is_settled.size {
       every to in 0..@is_settled.size {
         if @is_settled[from] and (from != @line or to < next) {
@@ -83,42 +89,31 @@ fn Search.settle(edit self, moves: Moves, prices: [Cents]) {
     cost = here.cost + moves.flip_cost(@line, next) + prices[@line] - prices[next]
     if @routes[next] is some(known) and known.cost <= cost { continue }
     @routes[next] = Route { cost, flips: here.flips + 1, previous: @line }
+    waiting.push(Entry { cost, surplus: moves.surpluses[next], line: next })
   }
 }
 
-// A tie goes to the line that's shortest of flow, which ends the search early in a table of many
-// equal gifts. After that it goes to the first line, so the answer is the same on every run.
-fn Search.cheapest_unsettled(self, moves: Moves) -> Int? {
-  proved require @is_settled.size == @routes.size
-  claim if result is some(line) { @is_reached(line) and not @is_settled[line] }
+// A line is queued again whenever its route gets cheaper, so its earlier entries are passed over.
+fn Search.cheapest_unsettled(self, edit waiting: Queue) -> Int? {
+  proved require @is_settled.size == @routes.size, @has_queued(waiting, @line)
+  proved require 0 <= @line < @is_settled.size, @is_settled[@line]
+  claim never panics
+  claim terminates
+  claim if result is some(line) {
+    @is_reached(line) and not @is_settled[line] and @has_queued(waiting, line)
+  }
+
   claim every other in 0..@routes.size {
     if @is_reached(other) and not @is_settled[other] {
       result is some(line) and @cost_to(line) <= @cost_to(other)
     }
   }
 
-  var cheapest: Int? = none, lowest: Cents = 0
-  for line in 0..@routes.size {
-    invariant if cheapest is some(best) {
-      @is_reached(best) and not @is_settled[best] and lowest == @cost_to(best)
-    }
+  loop {
+    invariant @has_queued(waiting, @line)
+    decreases waiting.entries().size
 
-    invariant every other in 0..line {
-      if @is_reached(other) and not @is_settled[other] {
-        cheapest is not none and lowest <= @cost_to(other)
-      }
-    }
-
-    if @is_settled[line] { continue }
-    route = @routes[line] else continue
-    if cheapest is some(best)
-        and (lowest, moves.surpluses[best]) <= (route.cost, moves.surpluses[line]) {
-      continue
-    }
-
-    cheapest = line
-    lowest = route.cost
+    entry = try waiting.pop()
+    if not @is_settled[entry.line] { return entry.line }
   }
-
-  cheapest
 }

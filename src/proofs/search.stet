@@ -69,6 +69,19 @@ pub spec fn Search.is_in_order(self) -> Bool {
   }
 }
 
+// Every line that's reached but not settled, other than `current`, is queued at the cost of its
+// route. Any other entry is for a route that was no cheaper.
+spec fn Search.has_queued(self, waiting: Queue, current: Int) -> Bool {
+  (every entry in waiting.entries() {
+    @is_reached(entry.line) and entry.cost >= @cost_to(entry.line)
+  })
+    and every line in 0..@is_settled.size {
+      if @is_reached(line) and not @is_settled[line] and line != current {
+        any entry in waiting.entries() { entry.line == line and entry.cost == @cost_to(line) }
+      }
+    }
+}
+
 // What Dijkstra's algorithm keeps true between its steps.
 pub spec fn Search.is_sound(self, moves: Moves, prices: [Cents]) -> Bool {
   @is_tree(moves)
