@@ -76,8 +76,9 @@ These hold for every table and every unit.
   and the largest of them.
 - Each cell of the two tables spells its figure or its move to the cent, and is in the row and the
   column of its own class and fund.
-- Given its options, the command either fails or prints that report and nothing else, so the same
-  table and unit print the same report. No report is printed unless the table was accepted.
+- Given its options, the command exits with 0 just when it has printed that report and nothing else,
+  so the same table and unit print the same report. Nothing goes to standard output unless the table
+  was accepted, and after that only a failed write can stop the report.
 
 **Finishing**
 - Reading the table's text, rounding it and laying out the report always finish, and never overflow
@@ -93,7 +94,7 @@ separately, and that memory and time don't run out. They assume nothing about th
 - Turning the report's titles, cells and summary into lines of aligned text, in `Report.text`.
 - How a figure is styled: that it has commas, and when it has cents. Its value is proved.
 - Which of several equally close roundings is chosen. The tests record the choice for some tables.
-- Parsing the options, opening the file, the messages and the exit codes.
+- Parsing the options, opening the file, the messages, and which exit code a failure gets.
 
 The tests also follow drawn tables from their CSV to the printed report. They compare the rounding
 with trying every possibility on small tables, and with a library's flow solver on larger ones.

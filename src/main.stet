@@ -43,6 +43,11 @@ fn run(options: Options) {
   // A bad table prints no figures.
   claim before io.with_stdout(_) { read_sheet returned _ }
 
+  // Once the table is accepted, only a failed write can keep its report from the user.
+  claim if fails {
+    after read_sheet(_) returned _ { io.with_stdout failed }
+  }
+
   // What's printed is the report on the table that was read, in the unit that was asked for.
   claim if succeeds {
     any read_sheet(file) returned table {
@@ -63,6 +68,16 @@ fn report_error(exit_code: u8, message: Str) -> u8 {
 }
 
 fn main() -> u8 {
+  // Nothing is printed but the help, or the one report.
+  claim never uses Stdout except [cli.read, cli.report, io.with_stdout]
+  claim never uses io.with_stdout except [run]
+  claim run.calls.size <= 1
+
+  // Given its options, the command exits with 0 just when it has printed their report.
+  claim every cli.read<Options>(_, _, _, _, _) returned options {
+    (result == 0) == (run(options) returned _)
+  }
+
   options = cli.read<Options>("round-gifts") catch e { return cli.report(e) }
   run(options) catch failure {
     return match failure {
