@@ -38,7 +38,7 @@ totals. An amount is in dollars, as in `1250`, `"1,250.75"` or `-$40`, and a bla
 The unit is any amount from one cent up.
 
 It exits with 1 for a mistake in the table, 2 for a bad option or a file that can't be read, and 3
-if the output can't be written.
+if the output can't be written. If its output's reader goes away, as `head` does, it exits with 141.
 
 A table of 100 classes by 100 funds takes 10 to 20 ms, and one of 1,000 by 1,000 about 8 seconds.
 The time can grow with the square of the number of gifts: a column of 12,000 small gifts takes about
@@ -93,6 +93,7 @@ separately, and that memory and time don't run out. They assume nothing about th
 - Dropping the spaces around a quoted cell. The proof of reading starts from the text after that.
 - Turning the report's titles, cells and summary into lines of aligned text, in `Report.text`.
 - How a figure is styled: that it has commas, and when it has cents. Its value is proved.
+- How long it takes, for tables from one column to one row.
 - Which of several equally close roundings is chosen. The tests record the choice for some tables.
 - Parsing the options, opening the file, the messages, and which exit code a failure gets.
 
