@@ -21,9 +21,12 @@ pub fn balance(edit moves: Moves) -> ProofOnly<List<Cents>> {
   var prices = List.filled<Cents>(moves.line_count(), 0)
   for line in 0..moves.line_count() {
     invariant moves.is_priced_by(prices), are_anchored(prices, moves)
+
+    // A line that's been dealt with never gets a surplus again.
     invariant every done in 0..line { moves.surpluses[done] <= 0 }
 
     while moves.surpluses[line] > 0 {
+      // Each route takes a unit of surplus away, and leaves no flip with a negative net cost.
       invariant moves.is_priced_by(prices), are_anchored(prices, moves)
       decreases moves.surpluses[line]
 

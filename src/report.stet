@@ -63,6 +63,7 @@ pub fn Report.of(sheet: Sheet, unit: Unit) -> Report {
     rows: labeled(sheet, figures.moves, money.as_change),
   }
 
+  // In each table, a figure's cell is one down and one across, past the labels.
   prove every row in 0..figures.rounded.height {
     every column in 0..figures.rounded.width {
       money.spells(published.cell(row, column), figures.rounded.at(row, column))

@@ -74,6 +74,7 @@ fn Search.settle(edit self, moves: Moves, prices: [Cents], edit waiting: Queue) 
   @is_settled[@line] = true
   (first, end) = moves.lines_crossing(@line)
   for next in first..end {
+    // The search stays sound, except that the flips from this line are only tried up to `next`.
     invariant @is_tree(moves), @is_settled[@line], @is_settled[@start], @routes[@line] == here
     invariant @has_true_costs(moves, prices), @is_in_order(), @is_bounded(prices)
     invariant @has_queued(waiting, @line)
