@@ -6,8 +6,9 @@
 - **Do totals count for more than entries?** The spec leaves "closer to the truth" to the builder.
   Here every figure counts alike, so even the grand total may go to the farther of its two
   multiples, if that lets the table as a whole move less. That happened in 7% of random tables of 60
-  by 8. For the rows `0,200` and `300,200` and a unit of 1,000, the grand total of 700 is printed as
-  0. The alternative is to put the grand total on its nearest multiple, and move the rest more.
+  by 8. If one class gave $0 and $200, and another $300 and $200, then in thousands the grand total
+  of $700 is printed as 0. The alternative is to put the grand total on its nearest multiple, and
+  move the rest more.
 - **How hard should it look for totals that were left in the file?** It goes by a list of names, so
   a row named "Total giving" or "Overall" is counted as a class, which doubles the totals. It could
   also refuse a row or column that's the sum of the others, but a valid table can have one of those.
