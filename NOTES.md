@@ -1,14 +1,6 @@
 # Notes
 
 ## Open questions
-- **Can an amount be negative?** The spec doesn't say. A year's refunds can outweigh a class's gifts
-  to a fund, so negative amounts are accepted, and are rounded by the same rules.
-- **Do totals count for more than entries?** The spec leaves "closer to the truth" to the builder.
-  Here every figure counts alike, so even the grand total may go to the farther of its two
-  multiples, if that lets the table as a whole move less. That happened in 7% of random tables of 60
-  by 8. If one class gave $0 and $200, and another $300 and $200, then in thousands the grand total
-  of $700 is printed as 0. The alternative is to put the grand total on its nearest multiple, and
-  move the rest more.
 - **How hard should it look for totals that were left in the file?** It goes by a list of names, so
   a row named "Total giving" or "Overall" is counted as a class, which doubles the totals. It could
   also refuse a row or column that's the sum of the others, but a valid table can have one of those.
@@ -22,9 +14,11 @@
 1. Every printed row and column adds up to its printed total, and the totals add up to the grand
    total.
 2. Every figure, totals included, is the multiple of the unit just above or just below its true
-   value. A figure that's already on a multiple, including zero, stays put.
+   value. A figure that's already on a multiple, including zero, stays put. The grand total is on
+   its nearest multiple, and exactly halfway goes away from zero.
 3. Every valid table gets a rounding.
-4. No other rounding that keeps rules 1 and 2 moves the figures less in all.
+4. No other rounding that keeps rules 1 and 2, and so has the same grand total, moves the figures
+   less in all. Every figure counts alike.
 5. Not a cent is lost or misread: an amount is read exactly or refused, and each printed figure,
    less the move that's printed for it, is the true value.
 6. The same table and unit give the same answer on every run.
@@ -40,6 +34,7 @@
   space.
 - A class or fund with a name such as "Total" or "All funds" is refused, whatever its punctuation,
   so that totals aren't counted as gifts. The list is `names_of_totals` in src/sheet.stet.
+- A negative amount is accepted, and is rounded by the same rules.
 - An amount that may mean something else is refused: `12,50`, `60.000`, `1.23E+11` or `(40)`.
 - A comma outside quotes always ends a cell. So `1,050` is two gifts, if the row has room for two.
 - An amount or a unit has to fit in 64 bits of cents, which is about 92 quadrillion dollars.
