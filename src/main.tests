@@ -50,6 +50,21 @@ test "a bad table exits with 1, and prints no figures" with scenarios {
   })
 }
 
+test "totals with a longer name aren't counted as gifts" with scenarios {
+  with_tool(() => {
+    reason = "since the totals are worked out for you"
+    classes = "Class,Scholarships,Library\n1975,1000,2000\n1976,1000,2000\n"
+    for name in ["Total giving", "1970s Total"] {
+      expect run_command("--unit 1000", input: "{classes}{name},2000,4000\n")
+        == refused(1, "line 4: leave out \"{name}\", {reason}")
+    }
+
+    funds = "Class,Unrestricted,Parents,Annual Fund Total,Library\n1975,1000,2000,3000,500\n"
+    expect run_command("--unit 1000", input: funds)
+      == refused(1, "line 1: leave out \"Annual Fund Total\", {reason}")
+  })
+}
+
 test "a name in a message can't control the terminal" with scenarios {
   with_tool(() => {
     expect run_command("-u 1", input: "Class,A\n\u{1b}[2J,1\n\u{1b}[2J,1\n")
