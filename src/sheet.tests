@@ -118,6 +118,42 @@ test "no punctuation or symbol disguises a name for totals, or makes one of a re
   }
 }
 
+table Word  | text: Str     | means_totals: Bool {
+  total     | "Total"       | true
+  totals    | "TOTALS"      | true
+  subtotal  | "Subtotal"    | true
+  subtotals | "subtotals"   | true
+  hidden    | "To\u{ad}tal" | true
+  fund      | "Fund"        | false
+  funds     | "Funds"       | false
+  refund    | "Refund"      | false
+  totality  | "Totality"    | false
+  teetotal  | "Teetotal"    | false
+  overall   | "Overall"     | false
+  decade    | "1970s"       | false
+}
+
+test "a word for totals is refused anywhere in a name, but for a fund's that ends in Fund" {
+  gap = each(" ", "-", ": ", "\n", " \u{200e}(")
+  ending = each("", "*", " ($)")
+  var names = Word.all.map(word => [word] + List<Word>())
+  for first in Word.all {
+    for last in Word.all {
+      names.append([[first, last], [:decade, first, last], [first, :fund, last]])
+    }
+  }
+
+  for words in names {
+    name = words.map(word => word.text).join(gap) + ending
+    has_totals = words.any(word => word.means_totals)
+    message = "leave out \"{name}\", since the totals are worked out for you"
+    expect refusal("Class,A\n1975,1\n\"{name}\",1")
+      == if has_totals { "line 3: {message}" } else { "accepted" }
+    expect refusal("Class,A,\"{name}\"\n1975,1,1")
+      == if has_totals and words.last() != :fund { "line 1: {message}" } else { "accepted" }
+  }
+}
+
 test "names that a reader can tell apart are accepted" {
   expect verdict_on(["Resume", "Résumé", "C", "C++", "1975", "1975*", "?", "—", "図書館", "🎓"])
     == "accepted"
