@@ -1,9 +1,6 @@
 # Notes
 
 ## Open questions
-- **How hard should it look for totals that were left in the file?** It goes by a list of names, so
-  a row named "Total giving" or "Overall" is counted as a class, which doubles the totals. It could
-  also refuse a row or column that's the sum of the others, but a valid table can have one of those.
 - **What if the row of funds is missing?** The first row is always taken as the funds' names, so the
   first class's gifts become headings, and are left out of the totals. It could refuse a fund whose
   name reads as an amount, but that would refuse funds that go by their account numbers.
@@ -22,6 +19,9 @@
 5. Not a cent is lost or misread: an amount is read exactly or refused, and each printed figure,
    less the move that's printed for it, is the true value.
 6. The same table and unit give the same answer on every run.
+7. A table prints no figures if a class or a fund has the word "total", "totals", "subtotal" or
+   "subtotals" in its name, except for a fund whose last word is "Fund". No table is refused by its
+   sums.
 
 ## Other rules
 - Among equally close roundings, the choice depends only on the amounts, the unit, and the order of
@@ -32,8 +32,9 @@
 - Each class and each fund needs a name of its own. Names are compared without their case or any
   invisible characters, and any run of spaces, line breaks or control characters counts as one
   space.
-- A class or fund with a name such as "Total" or "All funds" is refused, whatever its punctuation,
-  so that totals aren't counted as gifts. The list is `names_of_totals` in src/sheet.stet.
+- "Sum", "All classes" and "All funds" are refused as names for totals too, but only as whole names.
+  In any name for totals, case, punctuation and invisible characters don't count: a word is a run of
+  letters and digits.
 - A negative amount is accepted, and is rounded by the same rules.
 - An amount that may mean something else is refused: `12,50`, `60.000`, `1.23E+11` or `(40)`.
 - A comma outside quotes always ends a cell. So `1,050` is two gifts, if the row has room for two.

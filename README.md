@@ -37,6 +37,11 @@ The file is in UTF-8. Its first row names the funds, and each later row is a cla
 totals. An amount is in dollars, as in `1250`, `"1,250.75"` or `-$40`, and a blank cell is no gift.
 The unit is any amount from one cent up.
 
+Totals that were left in the file are noticed by name alone. A class or fund is refused if it has
+the word "total", "totals", "subtotal" or "subtotals" in its name, unless it's a fund whose last word
+is "Fund", such as "Total Wellness Fund". So a row named "Overall", or a column named "Total Annual
+Fund", is still counted as gifts.
+
 It exits with 1 for a mistake in the table, 2 for a bad option or a file that can't be read, and 3
 if the output can't be written. If its output's reader goes away, as `head` does, it exits with 141.
 

@@ -22,11 +22,12 @@ Problem is Shown {
   }
 }
 
-// A row or column of totals would be counted as more gifts, so these names are refused.
-const names_of_totals: List<Text> = [
-  "total", "totals", "grand total", "class total", "fund total", "total gifts", "subtotal",
-  "sub total", "sum", "all classes", "all funds",
-]
+type Kind = class | fund
+
+// A row or column of totals would be counted as more gifts. So a name is refused if it has one of
+// these words in it, or if it's one of the other names.
+const words_for_totals: List<Text> = ["total", "totals", "subtotal", "subtotals"]
+const other_names_of_totals: List<Text> = ["sum", "all classes", "all funds"]
 
 // A row that isn't blank, with the spaces around its cells removed.
 data Row { line: Int, cells: List<Text> } where cells.size > 0
@@ -83,7 +84,7 @@ pub fn read(text: Str) -> Sheet {
   }
 
   var fund_keys = Set<Text>()
-  for fund in funds { header.check_name("fund", fund, edit fund_keys) }
+  for fund in funds { header.check_name(:fund, fund, edit fund_keys) }
 
   var class_keys = Set<Text>(), classes = List<Text>(), amounts = List<List<Cents>>()
   while next_row(edit reader) is some(row) {
@@ -98,7 +99,7 @@ pub fn read(text: Str) -> Sheet {
 
     invariant (classes.size + 1) * (funds.size + 1) + unread(reader) <= strict.size + 1
 
-    row.check_name("class", row.cells[0], edit class_keys)
+    row.check_name(:class, row.cells[0], edit class_keys)
     classes.push(row.cells[0])
     amounts.push(row.amounts(funds))
   }
@@ -155,20 +156,26 @@ fn key_of(name: Str) -> Text {
   unicode.name_key(unicode.words(visible).join(" "))
 }
 
-// Only the words count, since such a name often has a colon, a "($)" or a footnote's mark.
-fn is_name_of_totals(key: Str) -> Bool {
-  words = unicode.split_where(key, char => not (unicode.is_letter(char) or unicode.is_digit(char)))
-  names_of_totals.has(words.filter(word => not word.is_empty()).join(" "))
+// A name's words without its punctuation, such as a colon, a "($)" or a footnote's mark.
+fn words_in(key: Str) -> List<Str> {
+  parts = unicode.split_where(key, char => not (unicode.is_letter(char) or unicode.is_digit(char)))
+  parts.filter(word => not word.is_empty())
 }
 
-fn Row.check_name(self, kind: Str, name: Str, edit seen: Set<Text>) {
+fn is_name_of_totals(kind: Kind, key: Str) -> Bool {
+  words = words_in(key)
+  if kind == :fund and words.last() == "fund" { return false }  // as in "Total Wellness Fund"
+  words.any(word => words_for_totals.has(word)) or other_names_of_totals.has(words.join(" "))
+}
+
+fn Row.check_name(self, kind: Kind, name: Str, edit seen: Set<Text>) {
   key = key_of(name)
-  if key.is_empty() { fail @problem("a {kind} has no name") }
-  if is_name_of_totals(key) {
+  if key.is_empty() { fail @problem("a {kind.name} has no name") }
+  if is_name_of_totals(kind, key) {
     fail @problem("leave out \"{name}\", since the totals are worked out for you")
   }
 
-  if not seen.add(key) { fail @problem("the {kind} \"{name}\" appears twice") }
+  if not seen.add(key) { fail @problem("the {kind.name} \"{name}\" appears twice") }
 }
 
 fn Row.amounts(self, funds: [Text]) -> List<Cents> {

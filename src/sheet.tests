@@ -69,9 +69,11 @@ test "a name can't hide behind an invisible character or its spacing" {
   expect refusal("Class,A\n1975,1\n\u{200e},1") == "line 3: a class has no name"
 }
 
+fn quoted(name: Str) -> Text { "\"{name.replace("\"", "\"\"")}\"" }
+
 // Why a table is refused if it has these names, which are tried both as classes and as funds.
 fn verdict_on(names: [Text]) -> Text {
-  cells = names.map(name => "\"{name.replace("\"", "\"\"")}\"")
+  cells = names.map(name => quoted(name))
   as_classes = refusal("Class,A\n{cells.join(",1\n")},1")
   as_funds = refusal("Class,{cells.join(",")}\n1975{",1".repeat(names.size)}")
   for verdict in ["accepted", "has no name", "appears twice", "worked out for you"] {
@@ -110,11 +112,18 @@ test "any gap between words is the same as one space" {
   }
 }
 
+const names_of_totals: List<Text> = [
+  "total", "totals", "grand total", "class total", "fund total", "total gifts", "subtotal",
+  "sub total", "sum", "all classes", "all funds",
+]
+
 test "no punctuation or symbol disguises a name for totals, or makes one of a real name" {
   for at, mark in characters("P") + characters("S") + ['¹', '²'] {
     total = names_of_totals[at % names_of_totals.size]
     expect verdict_on(["{mark}{total.replace(" ", "{mark}")} {mark}"]) == "worked out for you"
-    expect verdict_on(["S{mark}U{mark}M", "Total{mark}Wellness", "Sum{mark}41"]) == "accepted"
+    expect verdict_on(["Total{mark}Wellness"]) == "worked out for you"
+    expect refusal("Class,{quoted("Total{mark}Wellness{mark}Fund{mark}")}\n1975,1") == "accepted"
+    expect verdict_on(["S{mark}U{mark}M", "Totality{mark}Wellness", "Sum{mark}41"]) == "accepted"
   }
 }
 
