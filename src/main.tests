@@ -65,6 +65,39 @@ test "totals with a longer name aren't counted as gifts" with scenarios {
   })
 }
 
+test "without the row of funds, the first class isn't taken for headings" with scenarios {
+  with_tool(() => {
+    classes = "1975,12400,3350.25\n1990,8425.50,100\n2005,4380,460.75\n"
+    expect run_command("--unit 1000", input: classes)
+      == refused(1, "line 1: the first row has to name the funds")
+  })
+}
+
+test "funds may go by their account numbers" with scenarios {
+  table = "Class,4010,4020\n1975,12400,3350.25\n1990,8425.50,100\n"
+  stdout = """
+    Gifts in dollars, rounded to multiples of $1,000
+
+    Class    4010   4020   Total
+    1975   13,000  3,000  16,000
+    1990    8,000      0   8,000
+    Total  21,000  3,000  24,000
+
+    How far each figure moved, in dollars (rounded minus exact)
+
+    Class     4010     4020    Total
+    1975   +600.00  -350.25  +249.75
+    1990   -425.50  -100.00  -525.50
+    Total  +174.50  -450.25  -275.75
+
+    The figures moved $3,151.50 in all, and the largest move was $600.00.
+
+    """
+  with_tool(() => {
+    expect run_command("--unit 1000", input: table) == CommandResult { stdout }
+  })
+}
+
 test "a name in a message can't control the terminal" with scenarios {
   with_tool(() => {
     expect run_command("-u 1", input: "Class,A\n\u{1b}[2J,1\n\u{1b}[2J,1\n")
