@@ -52,6 +52,17 @@ spec fn is_class(cells: [List<u8>], name: Str, gifts: [Cents]) -> Bool {
     and every at, gift in gifts { is_gift(cells[at + 1], gift) }
 }
 
+spec fn could_be_gift(cell: [u8]) -> Bool {
+  cell.size == 0 or (money.cents_in(cell) returns cents and -(1 << 63) <= cents < 1 << 63)
+}
+
+// The cells could be a class that goes by its year, and its gifts.
+spec fn could_be_class(cells: [List<u8>]) -> Bool {
+  cells.size > 0
+    and (any byte in cells[0] { '0' <= byte <= '9' })
+    and every at in 1..cells.size { could_be_gift(cells[at]) }
+}
+
 // The sheet has all that's in these rows, in the same places, and nothing else.
 spec fn Sheet.is_from(self, rows: [List<List<u8>>]) -> Bool {
   rows.size == @classes.size + 1
@@ -73,6 +84,9 @@ pub fn read(text: Str) -> Sheet {
   claim if succeeds {
     result.is_from(rows_in(csv.without_bom(without_spaces_around_quotes(text), true)))
   }
+
+  // No class's gifts are taken for the names of the funds.
+  claim if succeeds { not could_be_class(bytes_of([result.corner] + result.funds)) }
 
   strict = without_spaces_around_quotes(text)
   spec rows = rows_in(csv.without_bom(strict, true))

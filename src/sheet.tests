@@ -1,4 +1,5 @@
 import unicode
+import ./helpers { Style }
 
 fn refusal(text: Str) -> Text {
   _ = read(text) catch e { return "{e}" }
@@ -37,6 +38,29 @@ test "a table needs a class and a fund" {
   expect refusal("Class;A\n1975;1")
     == "line 1: expected a heading and then the funds, with commas between"
   expect refusal("Class,A\n") == "line 1: there are no classes below the funds"
+}
+
+type Blanks = Int where 0 <= it <= 3
+
+test "a first row that could be a class is refused, before its cells are checked as names" (
+  gifts: [Int?; 3],
+  style: Style,
+  blank_rows: Blanks,
+) {
+  class = each("1975", "Class of '09", "0", "1970s Total")
+  cells = gifts[..each(1..=3)].map(gift => gift.map(cents => style.write(cents)) else " ")
+  row = "{class},{cells.map(cell => quoted(cell)).join(",")}"
+  expect refusal("{",\n".repeat(blank_rows)}{row}\n{each("", "1990,1,2,3,4", "1990,lots")}")
+    == "line {blank_rows + 1}: the first row has to name the funds"
+}
+
+test "a first row names the funds if its first cell has no digit, or another isn't a gift" {
+  expect refusal("{each("Class", "", "Friends", "٣", "Class²")},4010,4020\n1975,1,2") == "accepted"
+  name = quoted(each("Library", "4010-A", "40.105", "12,50", "92,233,720,368,547,758.08"))
+  expect refusal("FY 2026,{each("{name},4020", "4010,{name}")}\n1975,1,2") == "accepted"
+  expect refusal("FY 2026,Library,\n1975,1,2") == "line 1: a fund has no name"
+  expect refusal("1975;1;2\n1990;1;2")
+    == "line 1: expected a heading and then the funds, with commas between"
 }
 
 test "each class and fund needs a name of its own" {
