@@ -1,9 +1,6 @@
 # Notes
 
 ## Open questions
-- **What if the row of funds is missing?** The first row is always taken as the funds' names, so the
-  first class's gifts become headings, and are left out of the totals. It could refuse a fund whose
-  name reads as an amount, but that would refuse funds that go by their account numbers.
 - **Should a line break in a name be printed as a space?** A heading that's wrapped in a spreadsheet
   is printed with U+FFFD at the break, like any control character, and the editor has to mend it.
 
@@ -22,6 +19,8 @@
 7. A table prints no figures if a class or a fund has the word "total", "totals", "subtotal" or
    "subtotals" in its name, except for a fund whose last word is "Fund". No table is refused by its
    sums.
+8. A table prints no figures if its first row could be a class: the first cell has a digit (0 to 9),
+   and each other cell is blank or would be accepted as a gift.
 
 ## Other rules
 - Among equally close roundings, the choice depends only on the amounts, the unit, and the order of
@@ -29,6 +28,8 @@
 - A table needs at least one class and one fund, and each row needs a cell for every fund. Blank
   rows are skipped, and spaces around a cell are ignored. Outside a cell's quotes, only plain spaces
   and tabs are allowed.
+- A first row that could be a class is reported before any mistake in the funds' names. But a first
+  row of just one cell is told that it needs commas, even if it has a digit.
 - Each class and each fund needs a name of its own. Names are compared without their case or any
   invisible characters, and any run of spaces, line breaks or control characters counts as one
   space.

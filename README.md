@@ -42,6 +42,11 @@ the word "total", "totals", "subtotal" or "subtotals" in its name, unless it's a
 is "Fund", such as "Total Wellness Fund". So a row named "Overall", or a column named "Total Annual
 Fund", is still counted as gifts.
 
+If the first cell has a digit in it, and the rest of the first row is amounts or blanks, the table is
+refused for having no row of funds. So funds may go by their account numbers, as in
+`Class,4010,4020`, under a first cell with no digit. If the row of funds is missing and the first
+class has no digit, such as "Friends", that isn't noticed, and its gifts become the headings.
+
 It exits with 1 for a mistake in the table, 2 for a bad option or a file that can't be read, and 3
 if the output can't be written. If its output's reader goes away, as `head` does, it exits with 141.
 

@@ -97,6 +97,8 @@ pub fn read(text: Str) -> Sheet {
     fail header.problem("expected a heading and then the funds, with commas between")
   }
 
+  if header.looks_like_a_class() { fail header.problem("the first row has to name the funds") }
+
   var fund_keys = Set<Text>()
   for fund in funds { header.check_name(:fund, fund, edit fund_keys) }
 
@@ -159,6 +161,18 @@ fn next_row(edit reader: csv.Reader) -> Row? {
 
 fn Row.problem(self, message: Str) -> Problem { Problem { line: @line, message } }
 
+// Amounts alone don't show that the row of funds is missing, since funds may go by their account
+// numbers. But a class usually has a year in its name, and the heading above the classes doesn't.
+fn Row.looks_like_a_class(self) -> Bool {
+  claim result == could_be_class(bytes_of(@cells))
+
+  for cell in @cells[1..] {
+    _ = read_gift(cell) catch _ { return false }
+  }
+
+  @cells[0].bytes.any(byte => byte.is_digit())
+}
+
 // What a reader sees of a name: its words, without their case or any invisible characters.
 fn key_of(name: Str) -> Text {
   var visible = ""
@@ -208,9 +222,12 @@ fn Row.amounts(self, funds: [Text]) -> List<Cents> {
   }
 
   List.filled_by(cells.size, at => {
-    if cells[at].is_empty() { return 0 }
-    i128(money.read(cells[at]) catch e {
+    i128(read_gift(cells[at]) catch e {
       fail @problem("\"{cells[at]}\" under {funds[at]} {e.reason}")
     })
   })
+}
+
+fn read_gift(cell: Str) -> Int {
+  if cell.is_empty() { 0 } else { money.read(cell) }
 }
