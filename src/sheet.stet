@@ -63,6 +63,14 @@ spec fn could_be_class(cells: [List<u8>]) -> Bool {
     and every at in 1..cells.size { could_be_gift(cells[at]) }
 }
 
+spec fn mentions_totals(name: Str) -> Bool {
+  any word in words_in(key_of(name)) {
+    word == "total" or word == "totals" or word == "subtotal" or word == "subtotals"
+  }
+}
+
+spec fn ends_in_fund(name: Str) -> Bool { words_in(key_of(name)).last() == "fund" }
+
 // The sheet has all that's in these rows, in the same places, and nothing else.
 spec fn Sheet.is_from(self, rows: [List<List<u8>>]) -> Bool {
   rows.size == @classes.size + 1
@@ -87,6 +95,13 @@ pub fn read(text: Str) -> Sheet {
 
   // No class's gifts are taken for the names of the funds.
   claim if succeeds { not could_be_class(bytes_of([result.corner] + result.funds)) }
+
+  // Nothing that's called a total is counted as gifts, but for a fund such as "Total Wellness
+  // Fund".
+  claim if succeeds {
+    (every class in result.classes { not mentions_totals(class) })
+      and every fund in result.funds { not mentions_totals(fund) or ends_in_fund(fund) }
+  }
 
   strict = without_spaces_around_quotes(text)
   spec rows = rows_in(csv.without_bom(strict, true))
@@ -197,6 +212,8 @@ fn is_name_of_totals(kind: Kind, key: Str) -> Bool {
 }
 
 fn Row.check_name(self, kind: Kind, name: Str, edit seen: Set<Text>) {
+  claim if succeeds and mentions_totals(name) { kind == :fund and ends_in_fund(name) }
+
   key = key_of(name)
   if key.is_empty() { fail @problem("a {kind.name} has no name") }
   if is_name_of_totals(kind, key) {
