@@ -27,6 +27,26 @@ test "a unit that isn't whole dollars is printed with its cents" {
   expect published.rows[1] == ["1975", "-1.25", "-1.25"]
 }
 
+test "a name that was wrapped in the spreadsheet is printed on one line" {
+  funds = "Class,\"Financial\nAid\",Total Wellness Fund\n"
+  expect report_on("{funds}\"Parents and \r\nfriends\",12400,3350.25\n", 100_000).text() == """
+    Gifts in dollars, rounded to multiples of $1,000
+
+    Class                Financial Aid  Total Wellness Fund   Total
+    Parents and friends         13,000                3,000  16,000
+    Total                       13,000                3,000  16,000
+
+    How far each figure moved, in dollars (rounded minus exact)
+
+    Class                Financial Aid  Total Wellness Fund    Total
+    Parents and friends        +600.00              -350.25  +249.75
+    Total                      +600.00              -350.25  +249.75
+
+    The figures moved $2,400.00 in all, and the largest move was $600.00.
+
+    """
+}
+
 test "a name can't break the layout or control the terminal" {
   lines = report_on("Class,\"A\nB\"\n\u{1b}[2J,1\n", 100).text().lines().map(line => copy line)
   expect lines[2..4] == ["Class  A\u{fffd}B  Total", "\u{fffd}[2J     1      1"]
