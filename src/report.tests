@@ -47,6 +47,28 @@ test "a name that was wrapped in the spreadsheet is printed on one line" {
     """
 }
 
+// What the report should show for a gap in a name, which has only spaces and line breaks.
+fn shown_gap(gap: Str) -> Text {
+  if gap.has('\n') or gap.has('\r') { " " } else { copy gap }
+}
+
+fn report_with_name(name: Str) -> Text {
+  report_on("\"{name}\",\"{name}\",Arts\n1975,1,2\n\"{name}\",3,4\n", 100).text()
+}
+
+test "any gap with a line break is one space wherever a name is printed, and nothing else changes" {
+  between = each("é", "\t", "\u{b}", "\u{1b}", "\u{85}", "\u{a0}", "\u{2028}")
+  for size in 0..=4 {
+    for code in 0..3.pow(size) {
+      gap = List.filled_by(size, at => copy [" ", "\n", "\r"][code / 3.pow(at) % 3]).join("")
+      unwrapped = "A{shown_gap(gap)}{between}{shown_gap(gap)}B  C"
+      printed = report_with_name("A{gap}{between}{gap}B  C")
+      expect printed == report_with_name(unwrapped)
+      expect printed.count(unicode.format_table([[unwrapped]], []).trim()) == 6
+    }
+  }
+}
+
 test "a name can't break the layout or control the terminal" {
   lines = report_on("Class,\"A\nB\"\n\u{1b}[2J,1\n", 100).text().lines().map(line => copy line)
   expect lines[2..4] == ["Class  A\u{fffd}B  Total", "\u{fffd}[2J     1      1"]
