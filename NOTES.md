@@ -1,8 +1,7 @@
 # Notes
 
 ## Open questions
-- **Should a line break in a name be printed as a space?** A heading that's wrapped in a spreadsheet
-  is printed with U+FFFD at the break, like any control character, and the editor has to mend it.
+None.
 
 ## What must always hold
 1. Every printed row and column adds up to its printed total, and the totals add up to the grand
@@ -41,6 +40,8 @@
 - A comma outside quotes always ends a cell. So `1,050` is two gifts, if the row has room for two.
 - An amount or a unit has to fit in 64 bits of cents, which is about 92 quadrillion dollars.
 - The rounded figures are printed with cents only if the unit isn't a whole number of dollars.
-- A control character in a name is printed as U+FFFD, and a direction mark is left out.
+- In both tables, each run of line feeds and carriage returns in a name is printed as one space,
+  together with any plain spaces beside it. Any other control character, even a tab, is printed as
+  U+FFFD, and a direction mark is left out.
 - A bad table prints its first mistake, and no figures. A file that isn't UTF-8 is refused as a
   whole, before any other mistake is looked for.

@@ -101,6 +101,7 @@ separately, and that memory and time don't run out. They assume nothing about th
 
 - That a valid table is accepted, that a bad name is refused, and which mistake is reported.
 - Dropping the spaces around a quoted cell. The proof of reading starts from the text after that.
+- Putting a wrapped name on one line. A name with no line break is proved to be left as it is.
 - Turning the report's titles, cells and summary into lines of aligned text, in `Report.text`.
 - How a figure is styled: that it has commas, and when it has cents. Its value is proved.
 - How long it takes, for tables from one column to one row.

@@ -15,9 +15,9 @@ spec fn Section.has_labels(self, sheet: Sheet) -> Bool {
   (height, width) = (sheet.classes.size, sheet.funds.size)
   @rows.size == height + 2
     and (every row in @rows { row.size == width + 2 })
-    and @rows[0][0] == sheet.corner
-    and (every column, fund in sheet.funds { @rows[0][column + 1] == fund })
-    and (every row, class in sheet.classes { @rows[row + 1][0] == class })
+    and @rows[0][0] == on_one_line(sheet.corner)
+    and (every column, fund in sheet.funds { @rows[0][column + 1] == on_one_line(fund) })
+    and (every row, class in sheet.classes { @rows[row + 1][0] == on_one_line(class) })
     and @rows[0][width + 1] == "Total"
     and @rows[height + 1][0] == "Total"
 }
@@ -86,14 +86,17 @@ pub fn Report.of(sheet: Sheet, unit: Unit) -> Report {
 
 // Writes out a table that has totals, with the funds above it and the classes beside it.
 inline fn labeled(sheet: Sheet, table: Grid, write: fn(Cents) -> Text) -> List<List<Text>> {
-  var rows: List<List<Text>> = [[sheet.corner] + sheet.funds + ["Total"]]
-  for row, label in sheet.classes + ["Total"] {
-    invariant rows.size == row + 1, rows[0] == [sheet.corner] + sheet.funds + ["Total"]
+  headings = [on_one_line(sheet.corner)] + sheet.funds.map(fund => on_one_line(fund)) + ["Total"]
+  labels = sheet.classes.map(class => on_one_line(class)) + ["Total"]
+  spec first_row = headings
+  var rows: List<List<Text>> = [headings]
+  for row, label in labels {
+    invariant rows.size == row + 1, rows[0] == first_row
 
     // Each row so far is its label, and then its figures.
     invariant every above in 0..row {
       rows[above + 1].size == table.width + 1
-        and rows[above + 1][0] == (sheet.classes + ["Total"])[above]
+        and rows[above + 1][0] == labels[above]
         and every column in 0..table.width {
           rows[above + 1][column + 1] == write(table.rows[above][column])
         }
@@ -103,6 +106,19 @@ inline fn labeled(sheet: Sheet, table: Grid, write: fn(Cents) -> Text) -> List<L
   }
 
   rows
+}
+
+const line_breaks = ascii_set("\n\r")
+
+// Joins the lines of a name that was wrapped in the spreadsheet, with one space between them.
+fn on_one_line(name: Str) -> Text {
+  claim never panics
+  claim terminates
+  claim if not (name.has('\n') or name.has('\r')) { result == name }
+
+  if name.find_in(line_breaks) is none { return name }
+  lines = name.split_in(line_breaks).map(line => line.trim_chars(" "))
+  lines.filter(line => not line.is_empty()).join(" ")
 }
 
 fn summary_of(figures: Figures) -> Text {

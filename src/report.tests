@@ -70,7 +70,7 @@ test "any gap with a line break is one space wherever a name is printed, and not
 }
 
 test "a name can't break the layout or control the terminal" {
-  lines = report_on("Class,\"A\nB\"\n\u{1b}[2J,1\n", 100).text().lines().map(line => copy line)
+  lines = report_on("Class,\"A\tB\"\n\u{1b}[2J,1\n", 100).text().lines().map(line => copy line)
   expect lines[2..4] == ["Class  A\u{fffd}B  Total", "\u{fffd}[2J     1      1"]
 }
 
