@@ -1,7 +1,8 @@
 # round-gifts
 
 Rounds a table of gifts by class and fund for publication, so that every row, column and total still
-adds up. Of all the ways to do that, it picks one that moves the figures least in all.
+adds up, and the grand total is on its nearest multiple. Exactly halfway goes away from zero. Of all
+the ways to do that, it picks one that moves the figures least in all.
 
 ## Running it
 
@@ -56,9 +57,10 @@ The time can grow with the square of the number of gifts: a column of 12,000 sma
 
 ## How it works
 
-Each figure starts on its nearest multiple. While a row or column doesn't add up, the program finds
-the cheapest chain of figures to round the other way, which is a minimum-cost flow. The rules are at
-the top of src/rounding.stet, the method is in src/balance.stet, and the lemmas are in src/proofs/.
+Each figure starts on its nearest multiple, and the grand total stays there. While a row or column
+doesn't add up, the program finds the cheapest chain of other figures to round the other way, which
+is a minimum-cost flow. The rules are at the top of src/rounding.stet, the method is in
+src/balance.stet, and the lemmas are in src/proofs/.
 
 ## What's proved
 

@@ -14,8 +14,16 @@ pub fn model_figures(entries: [Cents], width: Int) -> List<Cents> {
   figures + totals
 }
 
-// Returns how far the figures moved in all, or none if one isn't on a neighboring multiple.
+// Halfway goes away from zero, as in a spreadsheet.
+pub fn model_nearest(amount: Cents, unit: Unit) -> Cents {
+  size = (2 * amount.abs() + unit) / (2 * i128(unit)) * unit
+  if amount < 0 { -size } else { size }
+}
+
+// Returns how far the figures moved in all, or none if one isn't on a neighboring multiple, or the
+// grand total isn't on its nearest.
 pub fn model_distance(exact: [Cents], rounded: [Cents], unit: Unit) -> Cents? {
+  if rounded.last() != model_nearest(exact[exact.size - 1], unit) { return none }
   var distance: Cents = 0
   for at, figure in rounded {
     below = exact[at] - exact[at].floor_mod(unit)

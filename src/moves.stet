@@ -3,6 +3,8 @@
 // Rows and columns are both called lines, and are numbered together, rows first. A figure that's
 // been rounded up is a flow from its row to its column, and one that's been rounded down is a flow
 // from its column to its row. A line adds up when as much flows out of it as flows in.
+//
+// The last figure, which is the grand total, is pinned to its nearest multiple.
 import ./grid { Grid }
 import ./money { Cents, Unit }
 
@@ -85,10 +87,17 @@ pub fn Moves.flow(self, from: Int, to: Int) -> Cents {
   0
 }
 
+// Whether the two lines are the last row and the last column, in either order.
+pub fn Moves.is_pinned(self, from: Int, to: Int) -> Bool {
+  (last_row, last_column) = (@grid.height - 1, @line_count() - 1)
+  (from == last_row and to == last_column) or (from == last_column and to == last_row)
+}
+
 // Rounds the figure where two lines cross the other way, which passes one unit of surplus from the
 // first to the second. A figure that's on a multiple has no flow, so it can never be flipped.
 pub fn Moves.flip(edit self, from: Int, to: Int) {
   require 0 <= from < @line_count(), 0 <= to < @line_count(), @flow(from, to) > 0
+  require not @is_pinned(from, to)
   claim never panics
   claim @exact == old @exact, @unit == old @unit, passed_a_unit(old self, self, from, to)
   claim every a in 0..@surpluses.size {
@@ -126,7 +135,10 @@ pub spec fn Moves.net_cost(self, prices: [Cents], from: Int, to: Int) -> Int {
 }
 
 pub spec fn Moves.can_flip(self, from: Int, to: Int) -> Bool {
-  0 <= from < @surpluses.size and 0 <= to < @surpluses.size and @flow(from, to) > 0
+  0 <= from < @surpluses.size
+    and 0 <= to < @surpluses.size
+    and @flow(from, to) > 0
+    and not @is_pinned(from, to)
 }
 
 // No flip has a negative cost, net of the difference between its lines' prices. The prices cancel

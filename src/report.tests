@@ -21,6 +21,70 @@ test "the report has the rounded table, the moves and a summary" {
     """
 }
 
+test "a grand total of $700 is printed as 1,000, and not as 0" {
+  expect report_on("Class,Scholarships,Library\n1975,0,200\n1990,320,180\n", 100_000).text() == """
+    Gifts in dollars, rounded to multiples of $1,000
+
+    Class  Scholarships  Library  Total
+    1975              0        0      0
+    1990          1,000        0  1,000
+    Total         1,000        0  1,000
+
+    How far each figure moved, in dollars (rounded minus exact)
+
+    Class  Scholarships  Library    Total
+    1975           0.00  -200.00  -200.00
+    1990        +680.00  -180.00  +500.00
+    Total       +680.00  -380.00  +300.00
+
+    The figures moved $3,120.00 in all, and the largest move was $680.00.
+
+    """
+}
+
+test "a grand total that's exactly halfway goes up" {
+  expect report_on("Class,Scholarships,Library\n1975,1240,2110\n1990,3050,4100\n", 100_000).text()
+    == """
+      Gifts in dollars, rounded to multiples of $1,000
+
+      Class  Scholarships  Library   Total
+      1975          2,000    2,000   4,000
+      1990          3,000    4,000   7,000
+      Total         5,000    6,000  11,000
+
+      How far each figure moved, in dollars (rounded minus exact)
+
+      Class  Scholarships  Library    Total
+      1975        +760.00  -110.00  +650.00
+      1990         -50.00  -100.00  -150.00
+      Total       +710.00  -210.00  +500.00
+
+      The figures moved $3,240.00 in all, and the largest move was $760.00.
+
+      """
+}
+
+test "a negative one that's exactly halfway goes down" {
+  expect report_on("Class,Scholarships,Library\n1975,-124,\n1990,-11,-115\n", 10_000).text() == """
+    Gifts in dollars, rounded to multiples of $100
+
+    Class  Scholarships  Library  Total
+    1975           -200        0   -200
+    1990              0     -100   -100
+    Total          -200     -100   -300
+
+    How far each figure moved, in dollars (rounded minus exact)
+
+    Class  Scholarships  Library   Total
+    1975         -76.00     0.00  -76.00
+    1990         +11.00   +15.00  +26.00
+    Total        -65.00   +15.00  -50.00
+
+    The figures moved $334.00 in all, and the largest move was $76.00.
+
+    """
+}
+
 test "a unit that isn't whole dollars is printed with its cents" {
   published = report_on("Class,Arts\n1975,-1.30\n", 25).sections[0]
   expect published.title == "Gifts in dollars, rounded to multiples of $0.25"

@@ -1,6 +1,6 @@
 import graph
 import random
-import ./models { least_distance_of_all, model_distance, model_figures }
+import ./models { least_distance_of_all, model_distance, model_figures, model_nearest }
 
 fn table_of(gifts: List<List<Cents>>) -> Grid {
   grid = Grid.of(gifts[0].size, gifts) else panic("the rows are alike")
@@ -9,12 +9,18 @@ fn table_of(gifts: List<List<Cents>>) -> Grid {
 
 // Asks the graph library. With the totals negated and every figure rounded down, each row and
 // column is short by some units, which the figures that go up have to supply at the least cost.
+// The grand total has no choice, so it gets no edge.
 fn least_distance_by_library(entries: [Cents], width: Int, unit: Unit) -> Cents {
   height = entries.size / width
   source = height + width + 2
   var edges = List<(Int, Int)>(), capacities = List<u32>(), costs = List<u32>()
   var short = List.filled(source, 0)
-  for at, figure in model_figures(entries, width) {
+  total_move = Int(model_nearest(entries.sum(), unit) - entries.sum())
+  short[height] -= total_move
+  short[source - 1] -= total_move
+
+  figures = model_figures(entries, width)
+  for at, figure in figures[..figures.size - 1] {
     (row, column) = (at / (width + 1), at % (width + 1))
     rest =
       Int((if (row == height) == (column == width) { figure } else { -figure }).floor_mod(unit))
@@ -35,8 +41,8 @@ fn least_distance_by_library(entries: [Cents], width: Int, unit: Unit) -> Cents 
   network = graph.Network.from_edges(source + 2, edges) else panic("the edges are in range")
 
   // The figures move as far down in all as they move up.
-  2 * network.min_cost_flow(source, source + 1, capacities, costs, entries.size + source)
-    .cost(costs)
+  flow = network.min_cost_flow(source, source + 1, capacities, costs, entries.size + source)
+  2 * (flow.cost(costs) + max(total_move, 0))
 }
 
 // Rounds the entries, checks the spec's rules, and returns how far the figures moved in all.
@@ -60,6 +66,12 @@ test "a total that's on a multiple stays put, as does a zero" {
 
 test "a half goes up, when that adds up" {
   expect round_table(table_of([[500]]), 1000).rows == [[1000, 1000], [1000, 1000]]
+}
+
+test "the grand total goes to its nearest multiple, even if the rest then moves more" {
+  // Two roundings tie at 3,200. With every figure at 0, they'd move only 2,800.
+  expect round_table(table_of([[0, 200], [300, 200]]), 1000).rows[2][2] == 1000
+  expect checked_distance([0, 200, 300, 200], 2, 1000) == 3200
 }
 
 // The spec allows any of the closest roundings, but an editor who runs last year's table again
@@ -96,8 +108,9 @@ test "so are the ties in a larger table, whose routes are longer" {
 
 test "every table of 2 by 3 remainders gets its closest rounding" {
   unit = each(2, 3, 4)
+  sign = each(1, -1)
   for code in 0..unit.pow(6) {
-    entries = List.filled_by(6, at => i128(code / unit.pow(at) % unit))
+    entries = List.filled_by(6, at => i128(sign * (code / unit.pow(at) % unit)))
     expect checked_distance(entries, 3, unit) == least_distance_of_all(entries, 3, unit)
   }
 }

@@ -86,7 +86,10 @@ fn Search.settle(edit self, moves: Moves, prices: [Cents], edit waiting: Queue) 
       }
     }
 
-    if @is_settled[next] or moves.flow(@line, next) <= 0 { continue }
+    if @is_settled[next] or moves.flow(@line, next) <= 0 or moves.is_pinned(@line, next) {
+      continue
+    }
+
     cost = here.cost + moves.flip_cost(@line, next) + prices[@line] - prices[next]
     if @routes[next] is some(known) and known.cost <= cost { continue }
     @routes[next] = Route { cost, flips: here.flips + 1, previous: @line }

@@ -60,6 +60,9 @@ check_report() {
         if (row <= classes) down[column] += figure
         else if (down[column] != figure) refuse("the wrong column total")
       }
+      row = classes + 1; column = funds + 1
+      away_from_zero = exact[row, column] < 0 ? -moved[row, column] : moved[row, column]
+      if (2 * away_from_zero > unit || 2 * away_from_zero <= -unit) refuse("not the nearest total")
     }' "$3" "$4"
 }
 
