@@ -72,6 +72,9 @@ These hold for every table and every unit.
   src/money.stet defines the spellings.
 - A table that's accepted has the file's own names and gifts, each in its place. Only blank rows are
   left out, and a blank cell is zero.
+- A table isn't accepted if its first cell has a digit and the rest of that row is amounts or blanks.
+- Nor is it if one of the four words for totals is among the words of a class's name, or of a fund's
+  that doesn't end in "Fund". Finding the words in a name is only tested.
 
 **Rounding**
 - The exact totals are the sums of those gifts.
@@ -79,6 +82,7 @@ These hold for every table and every unit.
   grand total.
 - Every figure, totals included, lands on the multiple just above or just below its true value. One
   that's on a multiple stays put, and a gift never becomes a loss.
+- The grand total is on its nearest multiple, and exactly halfway goes away from zero.
 - No other table that keeps those rules moves the figures less in all, counting entries and totals
   alike.
 - The figures depend only on the amounts, their order and the unit, so the names play no part.
@@ -101,7 +105,9 @@ separately, and that memory and time don't run out. They assume nothing about th
 
 ## What's only tested
 
-- That a valid table is accepted, that a bad name is refused, and which mistake is reported.
+- That a valid table is accepted, and which mistake is reported.
+- Finding the words in a name, past its case, punctuation and invisible characters. That a name is
+  refused if it's missing, repeated, or another name for totals, such as "Sum".
 - Dropping the spaces around a quoted cell. The proof of reading starts from the text after that.
 - Putting a wrapped name on one line. A name with no line break is proved to be left as it is.
 - Turning the report's titles, cells and summary into lines of aligned text, in `Report.text`.

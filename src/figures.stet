@@ -35,10 +35,7 @@ pub fn Figures.of(gifts: Grid, unit: Unit) -> Figures {
 
   exact = gifts.with_totals()
   rounded = rounding.round_table(exact, unit)
-  moves = Grid.filled_by(exact.height, exact.width, (row, column) => {
-    rounded.rows[row][column] - exact.rows[row][column]
-  })
-
+  moves = moves_between(exact, rounded)
   prove every row in 0..exact.height {
     moved_across(moves, row, exact.width) == range_list(0, exact.width)
       .sum(column => (rounded.at(row, column) - exact.at(row, column)).abs())
@@ -46,6 +43,22 @@ pub fn Figures.of(gifts: Grid, unit: Unit) -> Figures {
 
   (moved_in_all, largest_move) = measure(moves)
   Figures { rounded, moves, moved_in_all, largest_move, exact: proof_only(exact) }
+}
+
+fn moves_between(exact: Grid, rounded: Grid) -> Grid {
+  proved require rounded.height == exact.height, rounded.width == exact.width
+  proved require exact.is_within(1 << 120), rounded.is_within(1 << 121)
+  claim never panics
+  claim result.height == exact.height, result.width == exact.width
+  claim every row in 0..exact.height {
+    every column in 0..exact.width {
+      result.at(row, column) == rounded.at(row, column) - exact.at(row, column)
+    }
+  }
+
+  Grid.filled_by(exact.height, exact.width, (row, column) => {
+    rounded.rows[row][column] - exact.rows[row][column]
+  })
 }
 
 // Some figure moved this far, up or down, and none moved farther.

@@ -14,6 +14,9 @@ pub spec fn Grid.at(self, row: Int, column: Int) -> Int {
   if 0 <= row < @height and 0 <= column < @width { @rows[row][column] } else { 0 }
 }
 
+// The last figure of the last row, which in a table with totals is the grand total.
+pub spec fn Grid.last(self) -> Int { @at(@height - 1, @width - 1) }
+
 // The sum of the first `count` amounts in a row.
 pub spec fn Grid.sum_across(self, row: Int, count: Int) -> Int {
   range_list(0, count).sum(column => @at(row, column))

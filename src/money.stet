@@ -12,11 +12,18 @@ pub spec fn is_neighbor(rounded: Int, exact: Int, unit: Int) -> Bool {
   unit > 0 and rounded % unit == 0 and exact - unit < rounded < exact + unit
 }
 
+// `rounded` is the multiple that's nearest to `exact`, or of two, the one that's farther from zero.
+pub spec fn is_nearest(rounded: Int, exact: Int, unit: Int) -> Bool {
+  twice_the_move = 2 * (rounded - exact).abs()
+  is_neighbor(rounded, exact, unit)
+    and (twice_the_move < unit or (twice_the_move == unit and rounded.abs() > exact.abs()))
+}
+
 // Returns the multiple of `unit` that's nearest to `amount`. A half goes away from zero.
 pub fn nearest_multiple(amount: Cents, unit: Unit) -> Cents {
   require -(1 << 120) <= amount <= 1 << 120
   claim never panics
-  claim is_neighbor(result, amount, unit), -unit <= 2 * (result - amount) <= unit
+  claim is_nearest(result, amount, unit)
 
   below = amount.floor_div(unit) * unit
   twice_the_rest = 2 * (amount - below)

@@ -17,6 +17,7 @@ pub type Moves {
   pub readonly surpluses: List<Cents>,  // how much more flows out of each line than into it
 }
   claim are_to_neighbors(@grid, @exact, @unit)
+  claim money.is_nearest(@exact.last() + @grid.last(), @exact.last(), @unit)
   claim are_surpluses(@surpluses, @grid)
   claim every surplus in @surpluses { surplus % @unit == 0 }
 

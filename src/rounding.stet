@@ -6,16 +6,24 @@ import ./moves { Moves }
 
 part proofs/rounding, proofs/closest
 
-// The spec's rules: each figure is on the multiple just above or below it, and the table adds up.
+// The rules: the table adds up, the grand total is on its nearest multiple, and each figure is on
+// the multiple just above or below it.
 pub spec fn is_rounding(rounded: Grid, exact: Grid, unit: Int) -> Bool {
   rounded.height == exact.height
     and rounded.width == exact.width
     and rounded.adds_up()
+    and money.is_nearest(rounded.last(), exact.last(), unit)
     and every row in 0..exact.height {
       every column in 0..exact.width {
         money.is_neighbor(rounded.at(row, column), exact.at(row, column), unit)
       }
     }
+}
+
+// No multiple at all would make a truer headline.
+pub proof fn grand_total_is_truest(rounded: Grid, exact: Grid, unit: Int, multiple: Int) {
+  require is_rounding(rounded, exact, unit), multiple % unit == 0
+  claim (rounded.last() - exact.last()).abs() <= (multiple - exact.last()).abs()
 }
 
 // How far the figures moved in all, totals included.

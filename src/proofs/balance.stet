@@ -8,7 +8,8 @@ proof fn no_surplus_means_no_shortfall(moves: Moves) {
   spec height = moves.grid.height
   spec width = moves.grid.width
   grid.totals_agree(moves.grid)
-  grid.all_are_zero(
+  grid.all_are_within(
+    0,
     width,
     column => moves.grid.sum_down(column, height),
     height,

@@ -7,9 +7,16 @@ proof fn neighbors_differ_by_a_unit(a: Int, b: Int, exact: Int, unit: Int) {
   claim a == b or a == b + unit or a == b - unit
 }
 
-// A rival differs from the rounding by some flips, and each of those costs at least the difference
-// between its lines' prices. Both tables add up, so each line has as many flips in as out, and the
-// prices cancel.
+proof fn only_one_is_nearest(a: Int, b: Int, exact: Int, unit: Int) {
+  require money.is_nearest(a, exact, unit), money.is_nearest(b, exact, unit)
+  claim a == b
+
+  neighbors_differ_by_a_unit(a, b, exact, unit)
+}
+
+// A rival has the same grand total, so it differs from the rounding by some flips, and each of
+// those costs at least the difference between its lines' prices. Both tables add up, so each line
+// has as many flips in as out, and the prices cancel.
 proof fn no_rival_is_closer(
   exact: Grid,
   rounded: Grid,
@@ -30,6 +37,7 @@ proof fn no_rival_is_closer(
 
   claim distance(rounded, exact) <= distance(rival, exact)
 
+  only_one_is_nearest(rounded.last(), rival.last(), exact.last(), moves.unit)
   prove every row in 0..height {
     every column in 0..width {
       (prices[row] - prices[height + column]) * change(rounded, rival, row, column)
@@ -45,11 +53,11 @@ proof fn no_rival_is_closer(
     spec move = moves.grid.at(row, column)
     spec shift = change(rounded, rival, row, column)
     prove moves.flow(row, height + column) == move, moves.flow(height + column, row) == -move
-    prove if move > 0 {
+    prove if move > 0 and shift != 0 {
       moves.can_flip(row, height + column) and moves.net_cost(prices, row, height + column) >= 0
     }
 
-    prove if move < 0 {
+    prove if move < 0 and shift != 0 {
       moves.can_flip(height + column, row) and moves.net_cost(prices, height + column, row) >= 0
     }
 
@@ -100,8 +108,8 @@ proof fn flip_costs_its_price(move: Int, shift: Int, price: Int, unit: Int) {
   require -unit < move < unit,
     -unit < move + shift < unit,
     shift == 0 or shift == unit or shift == -unit
-  require if move > 0 { unit - 2 * move + price >= 0 }
-  require if move < 0 { unit + 2 * move - price >= 0 }
+  require if move > 0 and shift != 0 { unit - 2 * move + price >= 0 }
+  require if move < 0 and shift != 0 { unit + 2 * move - price >= 0 }
   claim price * shift <= unit * ((move + shift).abs() - move.abs())
 }
 

@@ -48,9 +48,10 @@ proof fn no_term_is_negative(count: Int, term: fn(Int) -> Int) {
   if count > 0 { no_term_is_negative(count - 1, term) }
 }
 
-// Terms that are never negative can sum to no more than terms that are never positive only if all
-// of them are zero.
-pub proof fn all_are_zero(
+// If terms that are never negative sum to at most `slack` more than terms that are never positive,
+// then none of them is farther than that from zero.
+pub proof fn all_are_within(
+  slack: Int,
   high_count: Int,
   high: fn(Int) -> Int,
   low_count: Int,
@@ -58,9 +59,9 @@ pub proof fn all_are_zero(
 ) {
   require every at in 0..high_count { high(at) >= 0 }
   require every at in 0..low_count { low(at) <= 0 }
-  require range_list(0, high_count).sum(high) <= range_list(0, low_count).sum(low)
-  claim every at in 0..high_count { high(at) == 0 }
-  claim every at in 0..low_count { low(at) == 0 }
+  require range_list(0, high_count).sum(high) <= range_list(0, low_count).sum(low) + slack
+  claim every at in 0..high_count { high(at) <= slack }
+  claim every at in 0..low_count { low(at) >= -slack }
 
   no_term_is_negative(high_count, high)
   no_term_is_negative(low_count, at => -low(at))

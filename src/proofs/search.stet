@@ -115,13 +115,15 @@ pub spec fn Search.has_settled_no_shortfall(self, moves: Moves) -> Bool {
 }
 
 // This is why a rounding always exists. If no flip leads out of a set of lines, then nothing flows
-// out of it, so its surpluses sum to zero or less. If it has no shortfall, it has no surplus
+// out of it but the pinned figure's move, which is less than a unit. Its surpluses sum to no more
+// than that, and each is a multiple of the unit. So if it has no shortfall, it has no surplus
 // either.
 proof fn closed_set_has_no_surplus(moves: Moves, is_inside: [Bool]) {
   spec height = moves.grid.height
   spec width = moves.grid.width
   spec rows = range_list(0, height)
   spec columns = range_list(0, width)
+  spec slack = moves.unit - 1
 
   require is_inside.size == moves.surpluses.size
   require every line in 0..is_inside.size {
@@ -142,23 +144,27 @@ proof fn closed_set_has_no_surplus(moves: Moves, is_inside: [Bool]) {
     every column in 0..width {
       counted(is_inside, row, moves.grid.at(row, column))
         <= counted(is_inside, height + column, moves.grid.at(row, column))
+          + if_last(column, width, if_last(row, height, slack))
     }
   } by {
-    prove moves.can_flip(row, height + column) == (moves.grid.at(row, column) > 0)
-    prove moves.can_flip(height + column, row) == (moves.grid.at(row, column) < 0)
+    spec is_pinned = row == height - 1 and column == width - 1
+    prove moves.can_flip(row, height + column) == (moves.grid.at(row, column) > 0 and not is_pinned)
+    prove moves.can_flip(height + column, row) == (moves.grid.at(row, column) < 0 and not is_pinned)
   }
 
   prove every row in 0..height {
     counted(is_inside, row, moves.grid.sum_across(row, width))
       <= columns.sum(column => counted(is_inside, height + column, moves.grid.at(row, column)))
+        + if_last(row, height, slack)
   } by {
     prove counted(is_inside, row, moves.grid.sum_across(row, width))
         == columns.sum(column => counted(is_inside, row, moves.grid.at(row, column))) by {
       cases is_inside[row]
     }
 
-    sum_le(
-      columns,
+    sum_le_with_slack(
+      width,
+      if_last(row, height, slack),
       column => counted(is_inside, row, moves.grid.at(row, column)),
       column => counted(is_inside, height + column, moves.grid.at(row, column)),
     )
@@ -178,12 +184,14 @@ proof fn closed_set_has_no_surplus(moves: Moves, is_inside: [Bool]) {
     row => columns.sum(column => counted(is_inside, height + column, moves.grid.at(row, column))),
     column => counted(is_inside, height + column, moves.grid.sum_down(column, height)),
   )
-  sum_le(
-    rows,
+  sum_le_with_slack(
+    height,
+    slack,
     row => counted(is_inside, row, moves.grid.sum_across(row, width)),
     row => columns.sum(column => counted(is_inside, height + column, moves.grid.at(row, column))),
   )
-  grid.all_are_zero(
+  grid.all_are_within(
+    slack,
     height,
     row => counted(is_inside, row, moves.grid.sum_across(row, width)),
     width,
@@ -193,8 +201,19 @@ proof fn closed_set_has_no_surplus(moves: Moves, is_inside: [Bool]) {
     if is_inside[line] { moves.surpluses[line] == 0 }
   } by {
     prove counted(is_inside, height + (line - height), moves.grid.sum_down(line - height, height))
-      == 0
+      >= -slack
   }
+}
+
+spec fn if_last(at: Int, count: Int, amount: Int) -> Int {
+  if at == count - 1 { amount } else { 0 }
+}
+
+proof fn sum_le_with_slack(count: Int, slack: Int, low: fn(Int) -> Int, high: fn(Int) -> Int) {
+  require slack >= 0, every at in 0..count { low(at) <= high(at) + if_last(at, count, slack) }
+  claim range_list(0, count).sum(low) <= range_list(0, count).sum(high) + slack
+
+  if count > 0 { sum_le(range_list(0, count - 1), low, high) }
 }
 
 spec fn counted(is_inside: [Bool], line: Int, amount: Int) -> Int {
