@@ -10,8 +10,6 @@ proof fn neighbors_differ_by_a_unit(a: Int, b: Int, exact: Int, unit: Int) {
 proof fn only_one_is_nearest(a: Int, b: Int, exact: Int, unit: Int) {
   require money.is_nearest(a, exact, unit), money.is_nearest(b, exact, unit)
   claim a == b
-
-  neighbors_differ_by_a_unit(a, b, exact, unit)
 }
 
 // A rival has the same grand total, so it differs from the rounding by some flips, and each of

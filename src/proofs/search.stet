@@ -158,9 +158,7 @@ proof fn closed_set_has_no_surplus(moves: Moves, is_inside: [Bool]) {
         + if_last(row, height, slack)
   } by {
     prove counted(is_inside, row, moves.grid.sum_across(row, width))
-        == columns.sum(column => counted(is_inside, row, moves.grid.at(row, column))) by {
-      cases is_inside[row]
-    }
+      == columns.sum(column => counted(is_inside, row, moves.grid.at(row, column)))
 
     sum_le_with_slack(
       width,
@@ -170,11 +168,10 @@ proof fn closed_set_has_no_surplus(moves: Moves, is_inside: [Bool]) {
     )
   }
 
+  // Summed by columns, the right-hand sides above are the flows into the set's columns.
   prove every column in 0..width {
     counted(is_inside, height + column, moves.grid.sum_down(column, height))
       == rows.sum(row => counted(is_inside, height + column, moves.grid.at(row, column)))
-  } by {
-    cases is_inside[height + column]
   }
 
   sum_by_rows_or_columns(
@@ -197,12 +194,6 @@ proof fn closed_set_has_no_surplus(moves: Moves, is_inside: [Bool]) {
     width,
     column => counted(is_inside, height + column, moves.grid.sum_down(column, height)),
   )
-  prove every line in height..is_inside.size {
-    if is_inside[line] { moves.surpluses[line] == 0 }
-  } by {
-    prove counted(is_inside, height + (line - height), moves.grid.sum_down(line - height, height))
-      >= -slack
-  }
 }
 
 spec fn if_last(at: Int, count: Int, amount: Int) -> Int {
