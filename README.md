@@ -39,13 +39,13 @@ totals. An amount is in dollars, as in `1250`, `"1,250.75"` or `-$40`, and a bla
 The unit is any amount from one cent up.
 
 Totals that were left in the file are noticed by name alone. A class or fund is refused if it has
-the word "total", "totals", "subtotal" or "subtotals" in its name, unless it's a fund whose last word
-is "Fund", such as "Total Wellness Fund". So a row named "Overall", or a column named "Total Annual
-Fund", is still counted as gifts.
+the word "total", "totals", "subtotal" or "subtotals" in its name, unless it's a fund whose last
+word is "Fund", such as "Total Wellness Fund". So a row named "Overall", or a column named
+"Total Annual Fund", is still counted as gifts.
 
-If the first cell has a digit in it, and the rest of the first row is amounts or blanks, the table is
-refused for having no row of funds. So funds may go by their account numbers, as in
-`Class,4010,4020`, under a first cell with no digit. If the row of funds is missing and the first
+If the first cell has a digit in it, and the rest of the first row is amounts or blanks, the table
+is refused for having no row of funds. So funds may go by their account numbers, as in
+`Class,4010,4020`, after a first cell with no digit. If the row of funds is missing and the first
 class has no digit, such as "Friends", that isn't noticed, and its gifts become the headings.
 
 It exits with 1 for a mistake in the table, 2 for a bad option or a file that can't be read, and 3
@@ -72,9 +72,9 @@ These hold for every table and every unit.
   src/money.stet defines the spellings.
 - A table that's accepted has the file's own names and gifts, each in its place. Only blank rows are
   left out, and a blank cell is zero.
-- A table isn't accepted if its first cell has a digit and the rest of that row is amounts or blanks.
-- Nor is it if one of the four words for totals is among the words of a class's name, or of a fund's
-  that doesn't end in "Fund". Finding the words in a name is only tested.
+- A table is refused if its first cell has a digit, and the rest of that row is amounts or blanks.
+- It's also refused if one of the four words for totals is among the words of a class's name, or of
+  a fund's whose last word isn't "Fund". Finding the words in a name is only tested.
 
 **Rounding**
 - The exact totals are the sums of those gifts.
@@ -91,7 +91,7 @@ These hold for every table and every unit.
 - Each move is the rounded figure less the true one. The summary gives the sum of the moves' sizes,
   and the largest of them.
 - Each cell of the two tables spells its figure or its move to the cent, and is in the row and the
-  column of its own class and fund.
+  column of its own class and fund. Putting a wrapped name on one line is only tested.
 - Given its options, the command exits with 0 just when it has printed that report and nothing else,
   so the same table and unit print the same report. Nothing goes to standard output unless the table
   was accepted, and after that only a failed write can stop the report.
