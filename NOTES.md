@@ -5,25 +5,28 @@ None.
 
 ## What must always hold
 1. Every printed row and column adds up to its printed total, and the totals add up to the grand
-   total.
-2. Every figure, totals included, is the multiple of the unit just above or just below its true
-   value. A figure that's already on a multiple, including zero, stays put. The grand total is on
-   its nearest multiple, and exactly halfway goes away from zero.
-3. Every valid table gets a rounding.
+   total. Each subtotal is the sum of its own classes' printed figures, and the Total row counts
+   each class once.
+2. Every figure, subtotals and totals included, is the multiple of the unit just above or just below
+   its true value. A figure that's already on a multiple, including zero, stays put. The grand total
+   is on its nearest multiple, and exactly halfway goes away from zero.
+3. Every valid table gets a rounding, grouped or not.
 4. No other rounding that keeps rules 1 and 2, and so has the same grand total, moves the figures
-   less in all. Every figure counts alike.
+   less in all. Every printed figure counts alike, whether an entry, a subtotal or a total.
 5. Not a cent is lost or misread: an amount is read exactly or refused, and each printed figure,
-   less the move that's printed for it, is the true value.
-6. The same table and unit give the same answer on every run.
-7. A table prints no figures if a class or a fund has the word "total", "totals", "subtotal" or
-   "subtotals" in its name, except for a fund whose last word is "Fund". No table is refused by its
-   sums.
+   less the move that's printed for it, is the true value. Gathering the groups never loses, repeats
+   or mislabels a gift.
+6. The same table and options give the same answer on every run.
+7. A table prints no figures if a class, a group or a fund has the word "total", "totals",
+   "subtotal" or "subtotals" in its name, except for a fund whose last word is "Fund". No table is
+   refused by its sums.
 8. A table prints no figures if its first row could be a class: the first cell has a digit (0 to 9),
-   and each other cell is blank or would be accepted as a gift.
+   and each other cell is blank or would be accepted as a gift. The column of groups is taken out
+   first.
 
 ## Other rules
-- Among equally close roundings, the choice depends only on the amounts, the unit, and the order of
-  the rows and columns.
+- Among equally close roundings, the choice depends only on the amounts, the unit, the order of the
+  rows and columns, and which classes are grouped together.
 - A table needs at least one class and one fund, and each row needs a cell for every fund. Blank
   rows are skipped, and spaces around a cell are ignored. Outside a cell's quotes, only plain spaces
   and tabs are allowed.
@@ -32,6 +35,14 @@ None.
 - Each class and each fund needs a name of its own. Names are compared without their case or any
   invisible characters, and any run of spaces, line breaks or control characters counts as one
   space.
+- The heading in `--group-by` and the groups' names are compared in the same way, so a heading or a
+  group with only spaces and invisible characters is blank. A group may have the same name as a
+  class, but a class may appear only once in the whole table.
+- With `--group-by`, each row needs a cell for every heading, and is skipped as blank only if its
+  group is blank too. A row that ends before its group or its class is told how many cells it needs.
+  Any other row of the wrong length is told how many amounts it needs.
+- A missing or repeated column of groups is reported before the first row's other mistakes. In a
+  row, the group is checked before the class.
 - "Sum", "All classes" and "All funds" are refused as names for totals too, but only as whole names.
   In any name for totals, case, punctuation and invisible characters don't count: a word is a run of
   letters and digits.
