@@ -1,0 +1,100 @@
+// Which classes each subtotal counts.
+//
+// A table here has the classes first, in the file's order, then the subtotals, and the Total row
+// last. Only the report puts each subtotal below its own classes.
+import ./grid { Grid }
+import ./money { Cents }
+
+pub type Outline {
+  pub readonly subtotal_count: Size,
+  pub readonly subtotal_of: List<Int?>,  // for each class, the subtotal that counts it, if any
+}
+  claim are_below(@subtotal_of, @subtotal_count), @subtotal_count <= @subtotal_of.size
+
+pub spec fn are_below(subtotals: [Int?], count: Int) -> Bool {
+  every item in subtotals {
+    if item is some(subtotal) { 0 <= subtotal < count }
+  }
+}
+
+pub fn Outline.new(subtotal_count: Size, take subtotal_of: List<Int?>) -> Outline {
+  proved require are_below(subtotal_of, subtotal_count), subtotal_count <= subtotal_of.size
+
+  Outline { subtotal_count, subtotal_of }
+}
+
+pub fn Outline.without_subtotals(class_count: Size) -> Outline {
+  Outline(0, List.filled<Int?>(class_count, none))
+}
+
+pub fn Outline.class_count(self) -> Int { @subtotal_of.size }
+
+pub fn Outline.total_row(self) -> Int { @class_count() + @subtotal_count }
+
+// What a subtotal's own classes have in a column, among the first `count` classes.
+pub spec fn Outline.group_sum(self, table: Grid, subtotal: Int, column: Int, count: Int) -> Int {
+  range_list(0, count).sum(class => {
+    if 0 <= class < @subtotal_of.size and @subtotal_of[class] == subtotal {
+      table.at(class, column)
+    } else {
+      0
+    }
+  })
+}
+
+// Every row ends in its total, each subtotal is the sum of its own classes, and the Total row
+// counts each class once.
+pub spec fn Outline.adds_up(self, table: Grid) -> Bool {
+  (classes, width) = (@class_count(), table.width)
+  table.height == @total_row() + 1
+    and width > 0
+    and (every row in 0..table.height {
+      table.sum_across(row, width - 1) == table.at(row, width - 1)
+    })
+    and (every subtotal in 0..@subtotal_count {
+      every column in 0..width {
+        @group_sum(table, subtotal, column, classes) == table.at(classes + subtotal, column)
+      }
+    })
+    and every column in 0..width {
+      table.sum_down(column, classes) == table.at(@total_row(), column)
+    }
+}
+
+// The table is `gifts`, with rows for their subtotals, and a row and a column for their totals.
+pub spec fn Outline.is_with_totals(self, table: Grid, gifts: Grid) -> Bool {
+  gifts.height == @class_count()
+    and table.width == gifts.width + 1
+    and @adds_up(table)
+    and every row in 0..gifts.height {
+      every column in 0..gifts.width { table.at(row, column) == gifts.at(row, column) }
+    }
+}
+
+pub fn Outline.with_totals(self, gifts: Grid) -> Grid {
+  proved require gifts.fits_in_a_file(), gifts.height == @class_count()
+  claim never panics
+  claim terminates
+  claim result.has_room()
+  claim @is_with_totals(result, gifts)
+
+  classes = gifts.height
+  plain = gifts.with_totals()
+  subtotals = List.filled_by(plain.width, column => @subtotals_in(plain, column))
+  Grid.filled_by(@total_row() + 1, plain.width, (row, column) => {
+    if classes <= row < @total_row() {
+      subtotals[column][row - classes]
+    } else {
+      plain.rows[min(row, classes)][column]
+    }
+  })
+}
+
+fn Outline.subtotals_in(self, table: Grid, column: Int) -> List<Cents> {
+  var sums = List.filled<Cents>(@subtotal_count, 0)
+  for class, item in @subtotal_of {
+    if item is some(subtotal) { sums[subtotal] += table.rows[class][column] }
+  }
+
+  sums
+}
