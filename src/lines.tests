@@ -1,0 +1,34 @@
+// Lines 0 to 2 are the classes, of which the first and last are a group, and line 3 is the Total
+// row. Lines 4 and 5 are the group's parts of the columns, and lines 6 and 7 are the whole columns.
+fn sample() -> Lines { Lines(Outline(1, [0, none, 0]), 2) }
+
+test "without subtotals, the lines are the rows and then the columns" {
+  lines = Lines(Outline.without_subtotals(2), 2)
+  expect lines.crossings() == [[3, 4], [3, 4], [3, 4], [0, 1, 2], [0, 1, 2]]
+}
+
+test "a group's classes reach the whole column only through their subtotal" {
+  expect sample().crossings()
+    == [[4, 5], [6, 7], [4, 5], [6, 7], [0, 2, 6], [0, 2, 7], [1, 4, 3], [1, 5, 3]]
+}
+
+test "each figure is found between its own two lines, and nowhere else" {
+  lines = Lines(Outline(2, [1, 0, none, 0, 1]), each(1..=3))
+  var found = List<(Int, Int)>()
+  for from in 0..lines.count() {
+    for to in 0..lines.count() {
+      (row, column) = lines.figure(from, to) else continue
+      expect (lines.source(row, column), lines.target(row, column)) == (from, to) and from < to
+      found.push((row, column))
+    }
+  }
+
+  expect found.size == 8 * lines.width
+}
+
+test "a subtotal that's too large leaves a surplus in its group, and a shortfall in its column" {
+  subtotal = each(4, 5)
+  flows = Grid.of(2, [[1, -1], [20, -20], [3, -3], [subtotal, -4], [-24, 24]])
+    else panic("the rows are alike")
+  expect sample().surpluses(flows) == [0, 0, 0, 0, subtotal - 4, 0, 4 - subtotal, 0]
+}
