@@ -1,5 +1,5 @@
-// Rounds a grid whose rows and columns each add up to zero, so that they still do, and so that the
-// figures move as little as they can.
+// Rounds a grid whose lines all add up, so that they still do, and so that the figures move as
+// little as they can.
 //
 // This is a minimum-cost flow, found by successive shortest paths. It starts from each figure's
 // nearest multiple, and then carries one unit of surplus at a time to a line with a shortfall.

@@ -1,6 +1,7 @@
-// Every number in the report. They're worked out from the amounts alone, without the names.
+// Every number in the report. They're worked out from the amounts and the outline, without names.
 import ./grid { Grid }
 import ./money { Cents, Unit }
+import ./outline { Outline }
 import ./rounding { distance, is_rounding }
 
 pub type Figures {
@@ -11,13 +12,14 @@ pub type Figures {
   pub readonly exact: ProofOnly<Grid>,
 }
 
-pub fn Figures.of(gifts: Grid, unit: Unit) -> Figures {
-  proved require gifts.fits_in_a_file()
+pub fn Figures.of(gifts: Grid, outline: Outline, unit: Unit) -> Figures {
+  proved require gifts.fits_in_a_file(), gifts.height == outline.class_count()
   claim never panics
   claim terminates
-  claim result.exact.is_with_totals(gifts), is_rounding(result.rounded, result.exact, unit)
+  claim outline.is_with_totals(result.exact, gifts)
+  claim is_rounding(result.rounded, result.exact, outline, unit)
   claim every rival: Grid {
-    if is_rounding(rival, result.exact, unit) {
+    if is_rounding(rival, result.exact, outline, unit) {
       result.moved_in_all <= distance(rival, result.exact)
     }
   }
@@ -33,8 +35,8 @@ pub fn Figures.of(gifts: Grid, unit: Unit) -> Figures {
   claim result.moved_in_all == distance(result.rounded, result.exact)
   claim is_largest(result.largest_move, result.moves), result.largest_move < unit
 
-  exact = gifts.with_totals()
-  rounded = rounding.round_table(exact, unit)
+  exact = outline.with_totals(gifts)
+  rounded = rounding.round_table(exact, outline, unit)
   moves = moves_between(exact, rounded)
   prove every row in 0..exact.height {
     moved_across(moves, row, exact.width) == range_list(0, exact.width)

@@ -1,11 +1,11 @@
 // How far each figure of a table has been moved from its true value, seen as a network.
 //
-// Rows and columns are both called lines, and are numbered together, rows first. A figure that's
-// been rounded up is a flow from its row to its column, and one that's been rounded down is a flow
-// from its column to its row. A line adds up when as much flows out of it as flows in.
+// A figure that's been rounded up is a flow from its source line to its target, and one that's been
+// rounded down is a flow the other way. A line adds up when as much flows out of it as flows in.
 //
 // The last figure, which is the grand total, is pinned to its nearest multiple.
 import ./grid { Grid }
+import ./lines { Lines }
 import ./money { Cents, Unit }
 
 part proofs/moves
@@ -14,7 +14,9 @@ pub type Moves {
   pub readonly exact: ProofOnly<Grid>,
   pub readonly grid: Grid,
   pub readonly unit: Unit,
-  pub readonly surpluses: List<Cents>,  // how much more flows out of each line than into it
+  pub readonly lines: Lines,
+  pub readonly crossings: List<List<Int>>,  // the lines that each line shares a figure with
+  pub readonly surpluses: List<Cents>,      // how much more flows out of each line than into it
 }
   claim are_to_neighbors(@grid, @exact, @unit)
   claim money.is_nearest(@exact.last() + @grid.last(), @exact.last(), @unit)
@@ -55,7 +57,7 @@ pub spec fn Moves.are_nearest(self) -> Bool {
 }
 
 // The moves that round each figure by itself.
-pub fn Moves.to_nearest(exact: Grid, unit: Unit) -> Moves {
+pub fn Moves.to_nearest(exact: Grid, lines: Lines, unit: Unit) -> Moves {
   proved require exact.lines_sum_to_zero(), exact.has_room()
   claim never panics
   claim result.exact == exact, result.unit == unit
@@ -65,32 +67,25 @@ pub fn Moves.to_nearest(exact: Grid, unit: Unit) -> Moves {
     money.nearest_multiple(exact.rows[row][column], unit) - exact.rows[row][column]
   })
 
-  surpluses = grid.row_sums() + grid.column_sums().map(sum => -sum)
+  surpluses = lines.surpluses(grid)
   proof surpluses_are_multiples(surpluses, grid, exact, unit)
-  Moves { exact: proof_only(exact), grid, unit, surpluses }
+  Moves { exact: proof_only(exact), grid, unit, lines, crossings: lines.crossings(), surpluses }
 }
 
 pub fn Moves.line_count(self) -> Int { @surpluses.size }
-
-// The range of the lines that cross this one: the columns for a row, and the rows for a column.
-pub fn Moves.lines_crossing(self, line: Int) -> (Int, Int) {
-  if line < @grid.height { (@grid.height, @line_count()) } else { (0, @grid.height) }
-}
 
 // The flow from one line to another, which is 0 if they don't cross.
 pub fn Moves.flow(self, from: Int, to: Int) -> Cents {
   require 0 <= from < @line_count(), 0 <= to < @line_count()
   claim -@unit < result < @unit
 
-  height = @grid.height
-  if from < height and to >= height { return @grid.rows[from][to - height] }
-  if from >= height and to < height { return -@grid.rows[to][from - height] }
-  0
+  (row, column) = @lines.figure(min(from, to), max(from, to)) else return 0
+  if from < to { @grid.rows[row][column] } else { -@grid.rows[row][column] }
 }
 
 // Whether the two lines are the last row and the last column, in either order.
 pub fn Moves.is_pinned(self, from: Int, to: Int) -> Bool {
-  (last_row, last_column) = (@grid.height - 1, @line_count() - 1)
+  (last_row, last_column) = (@lines.outline.class_count(), @line_count() - 1)
   (from == last_row and to == last_column) or (from == last_column and to == last_row)
 }
 
@@ -111,14 +106,9 @@ pub fn Moves.flip(edit self, from: Int, to: Int) {
 
   proof surplus_is_bounded(self, from)
   proof surplus_is_bounded(self, to)
-  height = @grid.height
+  (row, column) = @lines.figure(min(from, to), max(from, to)) else panic("there's a flow")
   flow = @flow(from, to) - @unit
-  if from < height {
-    @grid.set(from, to - height, flow)
-  } else {
-    @grid.set(to, from - height, -flow)
-  }
-
+  @grid.set(row, column, if from < to { flow } else { -flow })
   @surpluses[from] -= @unit
   @surpluses[to] += @unit
 }

@@ -3,6 +3,7 @@ import unicode
 import ./figures { Figures }
 import ./grid { Grid }
 import ./money { Cents, Unit }
+import ./outline { Outline }
 import ./sheet { Sheet }
 
 data Section { title: Text, rows: List<List<Text>> }
@@ -32,7 +33,7 @@ spec fn Section.cell(self, row: Int, column: Int) -> [u8] {
 }
 
 pub fn Report.of(sheet: Sheet, unit: Unit) -> Report {
-  spec true_figures = Figures.of(sheet.gifts, unit)
+  spec true_figures = Figures.of(sheet.gifts, Outline.without_subtotals(sheet.classes.size), unit)
   claim never panics
   claim terminates
   claim result.sections.size == 2, every section in result.sections { section.has_labels(sheet) }
@@ -52,7 +53,7 @@ pub fn Report.of(sheet: Sheet, unit: Unit) -> Report {
   spec largest = money.with_cents(true_figures.largest_move)
   claim result.summary == "The figures moved ${in_all} in all, and the largest move was ${largest}."
 
-  figures = Figures.of(sheet.gifts, unit)
+  figures = Figures.of(sheet.gifts, Outline.without_subtotals(sheet.classes.size), unit)
   published = Section {
     title: "Gifts in dollars, rounded to multiples of ${money.in_unit(unit, unit)}",
     rows: labeled(sheet, figures.rounded, amount => money.in_unit(amount, unit)),

@@ -1,17 +1,20 @@
-// Rounds a whole table together. A table here is a grid whose last row and column are its totals.
+// Rounds a whole table together. A table here is a grid whose last row and column are its totals,
+// and whose outline says which rows are subtotals.
 import ./balance
 import ./grid { Grid }
+import ./lines { Lines }
 import ./money { Cents, Unit }
 import ./moves { Moves }
+import ./outline { Outline }
 
 part proofs/rounding, proofs/closest
 
 // The rules: the table adds up, the grand total is on its nearest multiple, and each figure is on
 // the multiple just above or below it.
-pub spec fn is_rounding(rounded: Grid, exact: Grid, unit: Int) -> Bool {
+pub spec fn is_rounding(rounded: Grid, exact: Grid, outline: Outline, unit: Int) -> Bool {
   rounded.height == exact.height
     and rounded.width == exact.width
-    and rounded.adds_up()
+    and outline.adds_up(rounded)
     and money.is_nearest(rounded.last(), exact.last(), unit)
     and every row in 0..exact.height {
       every column in 0..exact.width {
@@ -21,12 +24,18 @@ pub spec fn is_rounding(rounded: Grid, exact: Grid, unit: Int) -> Bool {
 }
 
 // No multiple at all would make a truer headline.
-pub proof fn grand_total_is_truest(rounded: Grid, exact: Grid, unit: Int, multiple: Int) {
-  require is_rounding(rounded, exact, unit), multiple % unit == 0
+pub proof fn grand_total_is_truest(
+  rounded: Grid,
+  exact: Grid,
+  outline: Outline,
+  unit: Int,
+  multiple: Int,
+) {
+  require is_rounding(rounded, exact, outline, unit), multiple % unit == 0
   claim (rounded.last() - exact.last()).abs() <= (multiple - exact.last()).abs()
 }
 
-// How far the figures moved in all, totals included.
+// How far the figures moved in all, subtotals and totals included.
 pub spec fn distance(rounded: Grid, exact: Grid) -> Int {
   range_list(0, exact.height).sum(row => {
     range_list(0, exact.width)
@@ -34,13 +43,15 @@ pub spec fn distance(rounded: Grid, exact: Grid) -> Int {
   })
 }
 
-pub fn round_table(exact: Grid, unit: Unit) -> Grid {
-  proved require exact.adds_up(), exact.has_room()
+pub fn round_table(exact: Grid, outline: Outline, unit: Unit) -> Grid {
+  proved require outline.adds_up(exact), exact.has_room()
   claim never panics
   claim terminates
-  claim is_rounding(result, exact, unit)
+  claim is_rounding(result, exact, outline, unit)
   claim every rival: Grid {
-    if is_rounding(rival, exact, unit) { distance(result, exact) <= distance(rival, exact) }
+    if is_rounding(rival, exact, outline, unit) {
+      distance(result, exact) <= distance(rival, exact)
+    }
   }
 
   // A round figure is never changed, so a class that gave nothing is never shown as giving.
@@ -58,7 +69,7 @@ pub fn round_table(exact: Grid, unit: Unit) -> Grid {
   }
 
   signed = with_totals_negated(exact)
-  var moves = Moves.to_nearest(signed, unit)
+  var moves = Moves.to_nearest(signed, Lines(outline, exact.width), unit)
   _prices = balance.balance(edit moves)
   signed_result = signed.plus(moves.grid)
   rounded = with_totals_negated(signed_result)
@@ -71,7 +82,9 @@ pub fn round_table(exact: Grid, unit: Unit) -> Grid {
   }
 
   prove every rival: Grid {
-    if is_rounding(rival, exact, unit) { distance(rounded, exact) <= distance(rival, exact) }
+    if is_rounding(rival, exact, outline, unit) {
+      distance(rounded, exact) <= distance(rival, exact)
+    }
   } by {
     no_rival_is_closer(exact, rounded, rival, moves, _prices)
   }

@@ -2,9 +2,13 @@ import graph
 import random
 import ./models { least_distance_of_all, model_distance, model_figures, model_nearest }
 
-fn table_of(gifts: List<List<Cents>>) -> Grid {
+fn round_with(gifts: List<List<Cents>>, outline: Outline, unit: Unit) -> List<List<Cents>> {
   grid = Grid.of(gifts[0].size, gifts) else panic("the rows are alike")
-  grid.with_totals()
+  round_table(outline.with_totals(grid), outline, unit).rows
+}
+
+fn round_ungrouped(gifts: List<List<Cents>>, unit: Unit) -> List<List<Cents>> {
+  round_with(gifts, Outline.without_subtotals(gifts.size), unit)
 }
 
 // Asks the graph library. With the totals negated and every figure rounded down, each row and
@@ -47,7 +51,7 @@ fn least_distance_by_library(entries: [Cents], width: Int, unit: Unit) -> Cents 
 
 // Rounds the entries, checks the spec's rules, and returns how far the figures moved in all.
 fn checked_distance(entries: [Cents], width: Int, unit: Unit) -> Cents {
-  rounded = round_table(table_of(entries.chunks(width).map(row => copy row)), unit).rows
+  rounded = round_ungrouped(entries.chunks(width).map(row => copy row), unit)
   figures = rounded.flat_map(row => row)
   rounded_entries = rounded[..rounded.size - 1].flat_map(row => row[..width])
   if figures != model_figures(rounded_entries, width) { panic("the table doesn't add up") }
@@ -55,29 +59,35 @@ fn checked_distance(entries: [Cents], width: Int, unit: Unit) -> Cents {
 }
 
 test "three small gifts that would each round to nothing" {
-  expect round_table(table_of([[300, 400, 350]]), 1000).rows
-    == [[0, 1000, 0, 1000], [0, 1000, 0, 1000]]
+  expect round_ungrouped([[300, 400, 350]], 1000) == [[0, 1000, 0, 1000], [0, 1000, 0, 1000]]
 }
 
 test "a total that's on a multiple stays put, as does a zero" {
-  expect round_table(table_of([[600, 0, 700, 700], [0, 0, 2000, 100]]), 1000).rows
+  expect round_ungrouped([[600, 0, 700, 700], [0, 0, 2000, 100]], 1000)
     == [[0, 0, 1000, 1000, 2000], [0, 0, 2000, 0, 2000], [0, 0, 3000, 1000, 4000]]
 }
 
 test "a half goes up, when that adds up" {
-  expect round_table(table_of([[500]]), 1000).rows == [[1000, 1000], [1000, 1000]]
+  expect round_ungrouped([[500]], 1000) == [[1000, 1000], [1000, 1000]]
 }
 
 test "the grand total goes to its nearest multiple, even if the rest then moves more" {
   // Two roundings tie at 3,200. With every figure at 0, they'd move only 2,800.
-  expect round_table(table_of([[0, 200], [300, 200]]), 1000).rows[2][2] == 1000
+  expect round_ungrouped([[0, 200], [300, 200]], 1000)[2][2] == 1000
   expect checked_distance([0, 200, 300, 200], 2, 1000) == 3200
+}
+
+test "a subtotal on a multiple stays put, though each of its classes is nearer to the one above" {
+  gifts: List<List<Cents>> = [[70], [60], [70], [30], [40], [30]]
+  expect round_ungrouped(gifts, 100).map(row => row[0]) == [100, 100, 100, 0, 0, 0, 300]
+  expect round_with(gifts, Outline(2, [0, 0, 0, 1, 1, 1]), 100).map(row => row[0])
+    == [100, 0, 100, 0, 100, 0, 200, 100, 300]
 }
 
 // The spec allows any of the closest roundings, but an editor who runs last year's table again
 // expects last year's figures. So these record the choices that the program has always made.
 fn entries_rounded(gifts: List<List<Cents>>, unit: Unit) -> List<List<Cents>> {
-  round_table(table_of(gifts), unit).rows[..gifts.size].map(row => copy row[..row.size - 1])
+  round_ungrouped(gifts, unit)[..gifts.size].map(row => copy row[..row.size - 1])
 }
 
 test "a tie between equal gifts is always settled the same way" {

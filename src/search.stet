@@ -72,15 +72,15 @@ fn Search.settle(edit self, moves: Moves, prices: [Cents], edit waiting: Queue) 
 
   here = @route(@line)
   @is_settled[@line] = true
-  (first, end) = moves.lines_crossing(@line)
-  for next in first..end {
+  crossings = moves.crossings[@line]
+  for at, next in crossings {
     // The search stays sound, except that the flips from this line are only tried up to `next`.
     invariant @is_tree(moves), @is_settled[@line], @is_settled[@start], @routes[@line] == here
     invariant @has_true_costs(moves, prices), @is_in_order(), @is_bounded(prices)
     invariant @has_queued(waiting, @line)
     invariant every from in 0..@is_settled.size {
       every to in 0..@is_settled.size {
-        if @is_settled[from] and (from != @line or to < next) {
+        if @is_settled[from] and (from != @line or crossings[..at].has(to)) {
           @has_tried(moves, prices, from, to)
         }
       }

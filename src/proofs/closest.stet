@@ -25,7 +25,8 @@ proof fn no_rival_is_closer(
   spec height = exact.height
   spec width = exact.width
 
-  require is_rounding(rounded, exact, moves.unit), is_rounding(rival, exact, moves.unit)
+  require is_rounding(rounded, exact, moves.lines.outline, moves.unit),
+    is_rounding(rival, exact, moves.lines.outline, moves.unit)
   require moves.grid.height == height, moves.grid.width == width, moves.is_priced_by(prices)
   require every row in 0..height {
     every column in 0..width {
