@@ -16,6 +16,8 @@ import ./outline { Outline }
 pub type Lines { pub readonly outline: Outline, pub readonly width: Size }
   claim @width > 0
 
+pub data Flow { to: Int, amount: Cents }
+
 pub fn Lines.new(take outline: Outline, width: Size) -> Lines {
   proved require width > 0
 
@@ -58,18 +60,20 @@ fn Lines.row_of(self, line: Int) -> Int {
   if line == classes { @outline.total_row() } else { classes + (line - @down_to(0, 0)) / @width }
 }
 
-// For each line, the lines that it shares a figure with.
-pub fn Lines.crossings(self) -> List<List<Int>> {
-  var crossings = List.filled(@count(), List<Int>())
+// For each line, the flows that leave it. A negative figure flows backward, and a zero doesn't
+// flow.
+pub fn Lines.outflows(self, flows: Grid) -> List<List<Flow>> {
+  var outflows = List.filled(@count(), List<Flow>())
   for row in 0..@height() {
     for column in 0..@width {
       (source, target) = (@source(row, column), @target(row, column))
-      crossings[source].push(target)
-      crossings[target].push(source)
+      amount = flows.rows[row][column]
+      if amount > 0 { outflows[source].push(Flow { to: target, amount }) }
+      if amount < 0 { outflows[target].push(Flow { to: source, amount: -amount }) }
     }
   }
 
-  crossings
+  outflows
 }
 
 // For each line, how much more flows out of it than into it.

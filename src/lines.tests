@@ -2,14 +2,22 @@
 // row. Lines 4 and 5 are the group's parts of the columns, and lines 6 and 7 are the whole columns.
 fn sample() -> Lines { Lines(Outline(1, [0, none, 0]), 2) }
 
+// Where each line's flows go, if every figure is this amount.
+fn Lines.destinations(self, amount: Cents) -> List<List<Int>> {
+  outflows = @outflows(Grid.filled_by(@height(), @width, (_, _) => amount))
+  outflows.map(flows => flows.map(flow => flow.to))
+}
+
 test "without subtotals, the lines are the rows and then the columns" {
   lines = Lines(Outline.without_subtotals(2), 2)
-  expect lines.crossings() == [[3, 4], [3, 4], [3, 4], [0, 1, 2], [0, 1, 2]]
+  expect lines.destinations(1) == [[3, 4], [3, 4], [3, 4], [], []]
+  expect lines.destinations(-1) == [[], [], [], [0, 1, 2], [0, 1, 2]]
+  expect lines.destinations(0) == [[], [], [], [], []]
 }
 
 test "a group's classes reach the whole column only through their subtotal" {
-  expect sample().crossings()
-    == [[4, 5], [6, 7], [4, 5], [6, 7], [0, 2, 6], [0, 2, 7], [1, 4, 3], [1, 5, 3]]
+  expect sample().destinations(1) == [[4, 5], [6, 7], [4, 5], [6, 7], [6], [7], [], []]
+  expect sample().destinations(-1) == [[], [], [], [], [0, 2], [0, 2], [1, 4, 3], [1, 5, 3]]
 }
 
 test "each figure is found between its own two lines, and nowhere else" {

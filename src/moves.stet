@@ -5,7 +5,7 @@
 //
 // The last figure, which is the grand total, is pinned to its nearest multiple.
 import ./grid { Grid }
-import ./lines { Lines }
+import ./lines { Flow, Lines }
 import ./money { Cents, Unit }
 
 part proofs/moves
@@ -15,7 +15,7 @@ pub type Moves {
   pub readonly grid: Grid,
   pub readonly unit: Unit,
   pub readonly lines: Lines,
-  pub readonly crossings: List<List<Int>>,  // the lines that each line shares a figure with
+  pub readonly outflows: List<List<Flow>>,  // the grid again, in the form that's quick to search
   pub readonly surpluses: List<Cents>,      // how much more flows out of each line than into it
 }
   claim are_to_neighbors(@grid, @exact, @unit)
@@ -69,7 +69,7 @@ pub fn Moves.to_nearest(exact: Grid, lines: Lines, unit: Unit) -> Moves {
 
   surpluses = lines.surpluses(grid)
   proof surpluses_are_multiples(surpluses, grid, exact, unit)
-  Moves { exact: proof_only(exact), grid, unit, lines, crossings: lines.crossings(), surpluses }
+  Moves { exact: proof_only(exact), grid, unit, lines, outflows: lines.outflows(grid), surpluses }
 }
 
 pub fn Moves.line_count(self) -> Int { @surpluses.size }
@@ -109,13 +109,15 @@ pub fn Moves.flip(edit self, from: Int, to: Int) {
   (row, column) = @lines.figure(min(from, to), max(from, to)) else panic("there's a flow")
   flow = @flow(from, to) - @unit
   @grid.set(row, column, if from < to { flow } else { -flow })
+  @outflows[from].retain(outflow => outflow.to != to)
+  @outflows[to].push(Flow { to: from, amount: -flow })
   @surpluses[from] -= @unit
   @surpluses[to] += @unit
 }
 
-// How much farther from its true value a flip would leave the figure. It's negative if the figure
-// would be nearer.
-pub fn Moves.flip_cost(self, from: Int, to: Int) -> Cents { @unit - 2 * @flow(from, to) }
+// How much farther from its true value a flip would leave a figure with this flow. It's negative if
+// the figure would be nearer.
+pub fn Moves.flip_cost(self, flow: Cents) -> Cents { @unit - 2 * flow }
 
 pub spec fn Moves.net_cost(self, prices: [Cents], from: Int, to: Int) -> Int {
   if 0 <= from < prices.size == @surpluses.size and 0 <= to < prices.size {

@@ -72,25 +72,24 @@ fn Search.settle(edit self, moves: Moves, prices: [Cents], edit waiting: Queue) 
 
   here = @route(@line)
   @is_settled[@line] = true
-  crossings = moves.crossings[@line]
-  for at, next in crossings {
-    // The search stays sound, except that the flips from this line are only tried up to `next`.
+  outflows = moves.outflows[@line]
+  for at, flow in outflows {
+    // The search stays sound, except that the flips from this line are only tried up to `at`.
     invariant @is_tree(moves), @is_settled[@line], @is_settled[@start], @routes[@line] == here
     invariant @has_true_costs(moves, prices), @is_in_order(), @is_bounded(prices)
     invariant @has_queued(waiting, @line)
     invariant every from in 0..@is_settled.size {
       every to in 0..@is_settled.size {
-        if @is_settled[from] and (from != @line or crossings[..at].has(to)) {
+        if @is_settled[from]
+            and (from != @line or any earlier in 0..at { outflows[earlier].to == to }) {
           @has_tried(moves, prices, from, to)
         }
       }
     }
 
-    if @is_settled[next] or moves.flow(@line, next) <= 0 or moves.is_pinned(@line, next) {
-      continue
-    }
-
-    cost = here.cost + moves.flip_cost(@line, next) + prices[@line] - prices[next]
+    next = flow.to
+    if @is_settled[next] or moves.is_pinned(@line, next) { continue }
+    cost = here.cost + moves.flip_cost(flow.amount) + prices[@line] - prices[next]
     if @routes[next] is some(known) and known.cost <= cost { continue }
     @routes[next] = Route { cost, flips: here.flips + 1, previous: @line }
     waiting.push(Entry { cost, surplus: moves.surpluses[next], line: next })
