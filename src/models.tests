@@ -2,16 +2,15 @@
 import ./money { Cents, Unit }
 
 // The figures of a table, row by row, with each row's total after it and the totals' row last.
-pub fn model_figures(entries: [Cents], width: Int) -> List<Cents> {
-  var figures = List<Cents>(), totals = List.filled<Cents>(width + 1, 0)
-  for row in entries.chunks(width) {
-    for column, figure in row + [row.sum()] {
-      figures.push(figure)
-      totals[column] += figure
-    }
+// Before that comes a row for each of `subtotals`, which lists the classes that it counts.
+pub fn model_figures(entries: [Cents], width: Int, subtotals: [List<Int>] = []) -> List<Cents> {
+  rows = entries.chunks(width).map(row => row + [row.sum()])
+  var figures = rows.flat_map(row => row)
+  for classes in subtotals + [List.filled_by(rows.size, class => class)] {
+    for column in 0..=width { figures.push(classes.sum(class => rows[class][column])) }
   }
 
-  figures + totals
+  figures
 }
 
 // Halfway goes away from zero, as in a spreadsheet.
@@ -35,15 +34,20 @@ pub fn model_distance(exact: [Cents], rounded: [Cents], unit: Unit) -> Cents? {
 }
 
 // Tries every way to round the entries up or down.
-pub fn least_distance_of_all(entries: [Cents], width: Int, unit: Unit) -> Cents {
-  exact = model_figures(entries, width)
+pub fn least_distance_of_all(
+  entries: [Cents],
+  width: Int,
+  unit: Unit,
+  subtotals: [List<Int>] = [],
+) -> Cents {
+  exact = model_figures(entries, width, subtotals)
   var distances = List<Cents>()
   for choice in 0..1 << entries.size {
     rounded = List.filled_by(
       entries.size,
       at => (entries[at].floor_div(unit) + ((choice >> at) & 1)) * unit,
     )
-    if model_distance(exact, model_figures(rounded, width), unit) is some(distance) {
+    if model_distance(exact, model_figures(rounded, width, subtotals), unit) is some(distance) {
       distances.push(distance)
     }
   }

@@ -50,12 +50,23 @@ fn least_distance_by_library(entries: [Cents], width: Int, unit: Unit) -> Cents 
 }
 
 // Rounds the entries, checks the spec's rules, and returns how far the figures moved in all.
-fn checked_distance(entries: [Cents], width: Int, unit: Unit) -> Cents {
-  rounded = round_ungrouped(entries.chunks(width).map(row => copy row), unit)
+fn checked_distance(
+  entries: [Cents],
+  width: Int,
+  unit: Unit,
+  subtotals: [List<Int>] = [],
+) -> Cents {
+  gifts = entries.chunks(width).map(row => copy row)
+  subtotal_of = List.filled_by(gifts.size, class => subtotals.find_where(group => group.has(class)))
+  rounded = round_with(gifts, Outline(subtotals.size, subtotal_of), unit)
   figures = rounded.flat_map(row => row)
-  rounded_entries = rounded[..rounded.size - 1].flat_map(row => row[..width])
-  if figures != model_figures(rounded_entries, width) { panic("the table doesn't add up") }
-  model_distance(model_figures(entries, width), figures, unit) else panic("a figure moved too far")
+  rounded_entries = rounded[..gifts.size].flat_map(row => row[..width])
+  if figures != model_figures(rounded_entries, width, subtotals) {
+    panic("the table doesn't add up")
+  }
+
+  exact = model_figures(entries, width, subtotals)
+  model_distance(exact, figures, unit) else panic("a figure moved too far")
 }
 
 test "three small gifts that would each round to nothing" {
@@ -153,4 +164,48 @@ test "larger tables move as little as the graph library says they can" {
   })
 
   expect checked_distance(entries, width, unit) == least_distance_by_library(entries, width, unit)
+}
+
+// Ways to group four classes: together, apart, beside classes that are alone, and all in one.
+const groupings: List<List<List<Int>>> = [
+  [[0, 1], [2, 3]],
+  [[1, 2], [0, 3]],
+  [[0, 2]],
+  [[0, 1, 3]],
+  [[0, 1, 2, 3]],
+]
+
+test "every table of 4 by 2 halves, and of 4 by 1 sixths, gets its closest rounding in groups" {
+  subtotals = each(groupings)
+  (width, unit) = each((2, 2), (1, 6))
+  sign = each(1, -1)
+  for code in 0..unit.pow(4 * width) {
+    entries = List.filled_by(4 * width, at => i128(sign * (code / unit.pow(at) % unit)))
+    expect checked_distance(entries, width, unit, subtotals)
+      == least_distance_of_all(entries, width, unit, subtotals)
+  }
+}
+
+test "any amounts and any unit get the closest rounding in groups" (amounts: [Int; 8], unit: Unit) {
+  entries = amounts.map(amount => i128(amount))
+  for subtotals in groupings {
+    expect checked_distance(entries, 2, unit, subtotals)
+      == least_distance_of_all(entries, 2, unit, subtotals)
+  }
+}
+
+test "the largest amounts and units don't overflow in groups" {
+  (low, high) = (i128(Int.min_value()), i128(Int.max_value()))
+  entries: List<Cents> = [high, low, high - 1, low / 3, high / 2, low, high, high / 3]
+  (unit, subtotals) = (each(1, Int.max_value() / 5, Int.max_value()), each(groupings))
+  expect checked_distance(entries, 2, unit, subtotals)
+    == least_distance_of_all(entries, 2, unit, subtotals)
+}
+
+test "three funds, whose routes are longer, get the closest rounding in groups" {
+  var rng = random.new(u64(each(0..12)))
+  (unit, subtotals) = (each(3, 1000), each(groupings))
+  entries = List.filled_by(12, _ => i128(rng.below(3 * unit) - unit))
+  expect checked_distance(entries, 3, unit, subtotals)
+    == least_distance_of_all(entries, 3, unit, subtotals)
 }
