@@ -1,0 +1,106 @@
+// Gathers the classes into groups. A group is known here by its first class in the file.
+import ./outline { Outline }
+
+pub type Groups {
+  pub readonly outline: Outline,
+  pub readonly firsts: List<Int>,  // for each class and then each subtotal, its group's first class
+}
+  claim @firsts.size == @outline.total_row()
+  claim every first in @firsts { 0 <= first < @outline.class_count() }
+
+// Two classes are in the same group if they have the same key. Each subtotal counts all of one
+// group's classes and no others, and a class has a subtotal unless it's alone in its group.
+pub spec fn Groups.are_by(self, keys: [Text]) -> Bool {
+  classes = @outline.class_count()
+  keys.size == classes
+    and are_firsts(@firsts[..classes], keys)
+    and (every class in 0..classes {
+      every subtotal in 0..@outline.subtotal_count {
+        (@outline.subtotal_of[class] == subtotal) == (@firsts[class] == @firsts[classes + subtotal])
+      }
+    })
+    and (every subtotal in 0..@outline.subtotal_count {
+      @outline.subtotal_of[@firsts[classes + subtotal]] == subtotal
+    })
+    and every class in 0..classes {
+      (@outline.subtotal_of[class] is not none)
+        == any other in 0..classes { other != class and keys[other] == keys[class] }
+    }
+}
+
+// Each of `firsts` is where the key in its place first appears.
+pub spec fn are_firsts(firsts: [Int], keys: [Text]) -> Bool {
+  firsts.size == keys.size and every class, first in firsts {
+    0 <= first <= class
+      and keys[first] == keys[class]
+      and every earlier in 0..first { keys[earlier] != keys[class] }
+  }
+}
+
+pub spec fn Groups.are_separate(self) -> Bool {
+  @outline.subtotal_count == 0 and every class, first in @firsts { first == class }
+}
+
+// Each class is a group by itself, so there are no subtotals.
+pub fn Groups.separate(class_count: Size) -> Groups {
+  claim result.are_separate(), result.outline.class_count() == class_count
+
+  Groups {
+    outline: Outline.without_subtotals(class_count),
+    firsts: List.filled_by(class_count, class => class),
+  }
+}
+
+pub fn Groups.by(keys: [Text]) -> Groups {
+  claim never panics
+  claim terminates
+  claim result.are_by(keys)
+
+  firsts = first_appearances(keys)
+
+  // A group gets its subtotal when its second class turns up.
+  var subtotaled = List<Int>(), subtotal_by_first = List.filled<Int?>(keys.size, none)
+  for class, first in firsts {
+    if first != class and subtotal_by_first[first] is none {
+      subtotal_by_first[first] = subtotaled.size
+      subtotaled.push(first)
+    }
+  }
+
+  outline = Outline(subtotaled.size, firsts.map(first => subtotal_by_first[first]))
+  Groups { outline, firsts: firsts + subtotaled }
+}
+
+fn first_appearances(keys: [Text]) -> List<Int> {
+  claim never panics
+  claim are_firsts(result, keys)
+
+  var firsts = List<Int>(), first_by_key = Map<Text, Int>()
+  for class, key in keys { firsts.push(first_by_key.get_or_insert(key, class)) }
+  firsts
+}
+
+// Each of the outline's rows is listed once, with the Total row last. Groups come in the order of
+// their first classes. A group's classes keep their order, and its subtotal follows them.
+pub spec fn Groups.are_gathered_in(self, order: [Int]) -> Bool {
+  total_row = @outline.total_row()
+  order.size == total_row + 1
+    and order[total_row] == total_row
+    and is_permutation(order[..total_row], range_list(0, total_row))
+    and (every at in 0..total_row { 0 <= order[at] < total_row })
+    and every at in 1..total_row {
+      (above, below) = (order[at - 1], order[at])
+      @firsts[above] < @firsts[below] or (@firsts[above] == @firsts[below] and above < below)
+    }
+}
+
+// The outline's rows, in the order that they're printed.
+pub fn Groups.row_order(self) -> List<Int> {
+  claim never panics
+  claim terminates
+  claim @are_gathered_in(result)
+  claim if @are_separate() { result == range_list(0, @outline.class_count() + 1) }
+
+  rows = List.filled_by(@outline.total_row(), row => row)
+  rows.sorted_by(row => (@firsts[row], row)) + [@outline.total_row()]
+}
