@@ -1,7 +1,9 @@
-// Reads the editor's CSV file, which has a row for each class and a column for each fund.
+// Reads the editor's CSV file, which has a row for each class and a column for each fund. It
+// may also have a column that names each class's group.
 import csv
 import unicode
 import ./grid { Grid }
+import ./groups { Groups }
 import ./money { Cents }
 
 part proofs/sheet
@@ -11,8 +13,14 @@ pub type Sheet {
   pub readonly classes: List<Text>,
   pub readonly funds: List<Text>,
   pub readonly gifts: Grid,
+  pub readonly group_column: Int?,
+  pub readonly group_names: List<Text>,  // each class's, if there's a column of groups
+  pub readonly groups: Groups,
 }
   claim @classes.size == @gifts.height, @funds.size == @gifts.width, @gifts.fits_in_a_file()
+  claim @groups.outline.class_count() == @classes.size
+  claim @group_names.size == if @group_column is none { 0 } else { @classes.size }
+  claim if @group_column is none { @groups.are_separate() }
 
 pub data Problem { line: Int?, message: Text }
 
@@ -22,7 +30,7 @@ Problem is Shown {
   }
 }
 
-type Kind = class | fund
+type Kind = class | fund | group
 
 // A row or column of totals would be counted as more gifts. So a name is refused if it has one of
 // these words in it, or if it's one of the other names.
@@ -74,8 +82,20 @@ spec fn ends_in_fund(name: Str) -> Bool { words_in(key_of(name)).last() == "fund
 // The sheet has all that's in these rows, in the same places, and nothing else.
 spec fn Sheet.is_from(self, rows: [List<List<u8>>]) -> Bool {
   rows.size == @classes.size + 1
-    and rows[0] == bytes_of([@corner] + @funds)
-    and every row, class in @classes { is_class(rows[row + 1], class, @gifts.rows[row]) }
+    and ungrouped(rows[0], @group_column) == bytes_of([@corner] + @funds)
+    and (every row, class in @classes {
+      is_class(ungrouped(rows[row + 1], @group_column), class, @gifts.rows[row])
+    })
+    and every row, group in @group_names { has_cell(rows[row + 1], @group_column, group) }
+}
+
+// A row's cells, without the one in the column of groups.
+spec fn ungrouped(cells: [List<u8>], group_column: Int?) -> [List<u8>] {
+  if group_column is some(at) and 0 <= at < cells.size { cells.without(at) } else { cells }
+}
+
+spec fn has_cell(cells: [List<u8>], column: Int?, text: Str) -> Bool {
+  column is some(at) and 0 <= at < cells.size and cells[at] == text.bytes
 }
 
 spec fn bytes_of(cells: [Text]) -> List<List<u8>> { cells.map(cell => cell.bytes) }
@@ -86,11 +106,17 @@ fn without_spaces_around_quotes(text: Str) -> Text {
 
 // Each row is checked before the next is read, so that the first mistake is the one that's
 // reported.
-pub fn read(text: Str) -> Sheet {
+pub fn read(text: Str, group_by: Str? = none) -> Sheet {
   claim never panics
   claim terminates
   claim if succeeds {
     result.is_from(rows_in(csv.without_bom(without_spaces_around_quotes(text), true)))
+  }
+
+  // Classes are grouped only if that's asked for, and then just by their groups' names.
+  claim if succeeds { (result.group_column is none) == (group_by is none) }
+  claim if succeeds and group_by is not none {
+    result.groups.are_by(result.group_names.map(name => key_of(name)))
   }
 
   // No class's gifts are taken for the names of the funds.
@@ -100,36 +126,53 @@ pub fn read(text: Str) -> Sheet {
   // Fund".
   claim if succeeds {
     (every class in result.classes { not mentions_totals(class) })
+      and (every group in result.group_names { not mentions_totals(group) })
       and every fund in result.funds { not mentions_totals(fund) or ends_in_fund(fund) }
   }
 
   strict = without_spaces_around_quotes(text)
   spec rows = rows_in(csv.without_bom(strict, true))
   var reader = csv.reader(strict, ',')
-  header = next_row(edit reader) else fail Problem { line: none, message: "the table is empty" }
-  funds = header.cells[1..]
-  if funds.is_empty() {
-    fail header.problem("expected a heading and then the funds, with commas between")
+  first_row = next_row(edit reader) else fail Problem { line: none, message: "the table is empty" }
+  column_count = first_row.cells.size
+  group_column: Int? = if group_by is some(heading) {
+    first_row.column_headed(heading)
+  } else {
+    none
   }
 
+  if column_count < if group_column is none { 2 } else { 3 } {
+    fail first_row.problem("expected a heading and then the funds, with commas between")
+  }
+
+  header = first_row.without(group_column)
+  funds = header.cells[1..]
   if header.looks_like_a_class() { fail header.problem("the first row has to name the funds") }
 
   var fund_keys = Set<Text>()
   for fund in funds { header.check_name(:fund, fund, edit fund_keys) }
 
   var class_keys = Set<Text>(), classes = List<Text>(), amounts = List<List<Cents>>()
-  while next_row(edit reader) is some(row) {
+  var group_names = List<Text>()
+  while next_row(edit reader) is some(whole_row) {
     invariant amounts.size == classes.size, is_plain(reader)
     invariant classes.size < rows.size, rows_in(reader.remaining()) == rows[classes.size + 1..]
 
     // Each class so far is the one on its own row of the file.
-    invariant every at, class in classes { is_class(rows[at + 1], class, amounts[at]) }
+    invariant every at, class in classes {
+      is_class(ungrouped(rows[at + 1], group_column), class, amounts[at])
+    }
+
+    invariant group_names.size == if group_column is none { 0 } else { classes.size }
+    invariant every at, group in group_names { has_cell(rows[at + 1], group_column, group) }
     invariant every gifts in amounts {
       gifts.size == funds.size and every gift in gifts { -(1 << 63) <= gift <= 1 << 63 }
     }
 
     invariant (classes.size + 1) * (funds.size + 1) + unread(reader) <= strict.size + 1
 
+    if group_column is some(column) { group_names.push(whole_row.group_name(column, column_count)) }
+    row = whole_row.without(group_column)
     row.check_name(:class, row.cells[0], edit class_keys)
     classes.push(row.cells[0])
     amounts.push(row.amounts(funds))
@@ -137,7 +180,13 @@ pub fn read(text: Str) -> Sheet {
 
   if classes.is_empty() { fail header.problem("there are no classes below the funds") }
   gifts = Grid.of(funds.size, amounts) else panic("each row has an amount for each fund")
-  Sheet { corner: header.cells[0], classes, funds, gifts }
+  groups = if group_column is none {
+    Groups.separate(classes.size)
+  } else {
+    Groups.by(group_names.map(name => key_of(name)))
+  }
+
+  Sheet { corner: header.cells[0], classes, funds, gifts, group_column, group_names, groups }
 }
 
 fn next_row(edit reader: csv.Reader) -> Row? {
@@ -175,6 +224,42 @@ fn next_row(edit reader: csv.Reader) -> Row? {
 }
 
 fn Row.problem(self, message: Str) -> Problem { Problem { line: @line, message } }
+
+fn Row.column_headed(self, heading: Str) -> Int {
+  key = key_of(heading)
+  keys = @cells.map(cell => key_of(cell))
+  column = keys.find(key) else fail @problem("no column is headed \"{heading}\"")
+  if keys[column + 1..].has(key) {
+    fail @problem("more than one column is headed \"{heading}\"")
+  }
+
+  column
+}
+
+// Fails unless the row has a group, and another cell for its class.
+fn Row.group_name(self, column: Int, column_count: Int) -> Text {
+  claim if succeeds {
+    0 <= column < @cells.size and result == @cells[column] and @cells.size > 1
+  }
+
+  claim if succeeds { not mentions_totals(result) }
+
+  if @cells.get(column) is some(name) {
+    _ = @checked_key(:group, name)
+    if @cells.size > 1 { return name }
+  }
+
+  fail @problem("expected {column_count} cells, but found {@cells.size}")
+}
+
+fn Row.without(take self, column: Int?) -> Row {
+  proved require if column is some(at) { 0 <= at < @cells.size and @cells.size > 1 }
+  claim bytes_of(result.cells) == ungrouped(bytes_of((old self).cells), column)
+
+  var cells = take @cells
+  if column is some(at) { cells.remove(at) }
+  Row { line: @line, cells }
+}
 
 // Amounts alone don't show that the row of funds is missing, since funds may go by their account
 // numbers. But a class usually has a year in its name, and the heading above the classes doesn't.
@@ -214,13 +299,21 @@ fn is_name_of_totals(kind: Kind, key: Str) -> Bool {
 fn Row.check_name(self, kind: Kind, name: Str, edit seen: Set<Text>) {
   claim if succeeds and mentions_totals(name) { kind == :fund and ends_in_fund(name) }
 
+  if not seen.add(@checked_key(kind, name)) {
+    fail @problem("the {kind.name} \"{name}\" appears twice")
+  }
+}
+
+fn Row.checked_key(self, kind: Kind, name: Str) -> Text {
+  claim if succeeds and mentions_totals(name) { kind == :fund and ends_in_fund(name) }
+
   key = key_of(name)
   if key.is_empty() { fail @problem("a {kind.name} has no name") }
   if is_name_of_totals(kind, key) {
     fail @problem("leave out \"{name}\", since the totals are worked out for you")
   }
 
-  if not seen.add(key) { fail @problem("the {kind.name} \"{name}\" appears twice") }
+  key
 }
 
 fn Row.amounts(self, funds: [Text]) -> List<Cents> {

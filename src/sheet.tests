@@ -1,8 +1,8 @@
 import unicode
 import ./helpers { Style }
 
-fn refusal(text: Str) -> Text {
-  _ = read(text) catch e { return "{e}" }
+fn refusal(text: Str, group_by: Str? = none) -> Text {
+  _ = read(text, group_by) catch e { return "{e}" }
   "accepted"
 }
 
@@ -214,4 +214,80 @@ test "a damaged file is read or refused, and never panics" (position: u16, new_b
   at = Int(position) % bytes.size
   if new_byte is some(byte) { bytes[at] = byte } else { bytes.truncate(at) }
   _ = refusal(bytes.utf8_lossy())
+  for heading in ["Class", "C"] { _ = refusal(bytes.utf8_lossy(), heading) }
+}
+
+// The table with a column of groups put in at `column`. No cell may have a comma.
+fn with_groups(table: Str, column: Int, groups: [Str]) -> Text {
+  var lines = List<Text>()
+  for at, line in table.lines() {
+    var cells = line.split(',').map(cell => copy cell)
+    cells.insert(column, groups[at])
+    lines.push(cells.join(","))
+  }
+
+  lines.join("\n")
+}
+
+test "the column of groups may be anywhere, and the rest is read as it is without one" {
+  table = "Class,A,B\n1975,1,2\n1980,3,\n1976,5,6"
+  sheet = read(with_groups(table, each(0..=3), ["Decade", "70s", "1980", " 70S "]), "Decade")
+  plain = read(table)
+  expect (sheet.corner, sheet.classes, sheet.funds) == (plain.corner, plain.classes, plain.funds)
+  expect sheet.gifts == plain.gifts
+  expect sheet.group_names == ["70s", "1980", "70S"]
+  expect sheet.groups.outline.subtotal_of == [0, none, 0]
+}
+
+test "the rest has the same mistakes as it does without a column of groups" {
+  table = each(
+    "Class,A",
+    "1975,1\n1976,2",
+    "Class,\n1975,1",
+    "Class,A,Total\n1975,1,1",
+    "Class,A\n,1",
+    "Class,A\nTotal,1",
+    "Class,A\n1975,1\n1975,2",
+    "Class,A\n1975,lots",
+    "Class,A\n1975,1,200",
+    "Class,A,B\n1975,1",
+  )
+  expect refusal(table) != "accepted"
+  expect refusal(with_groups(table, each(0..=2), ["Group 1", "a", "b"]), "Group 1")
+    == refusal(table)
+}
+
+test "the heading and the groups are compared as other names are" {
+  other = each("REUNION  classes", "\"Reunion\nclasses\"", "Re\u{ad}union\u{a0}classes\u{200e}")
+  sheet =
+    read("{other},Class,A\nReunion classes,1,1\nReunion class,2,1\n{other},3,1", " reunion Classes")
+  expect sheet.groups.outline.subtotal_of == [0, none, 0]
+}
+
+test "just one column has to have the heading, whatever else is wrong with the first row" {
+  expect refusal("\n{each("Class,A", "Decade;Class;A", "1975,1", "Class,,Total")}\n1,1", "DECADE ")
+    == `line 2: no column is headed "DECADE "`
+  expect refusal("{each("Decade,Class,decade", "Decade,Decade", ",Total,Decade,Decade")}", "DECADE")
+    == `line 1: more than one column is headed "DECADE"`
+  expect refusal(each("Decade", "Decade,Class", "Class,Decade"), "Decade")
+    == "line 1: expected a heading and then the funds, with commas between"
+  expect refusal(",,\n", "Decade") == "the table is empty"
+}
+
+test "a group needs a name that isn't a total's, and is checked before its class" {
+  start = "Decade,Class,A\n70s,1975,1\n"
+  rest = each(",1976,1", ",1975,1", ",,1", ",Total,lots", ",1976")
+  expect refusal("{start}{each("", " ", "\u{200e}")}{rest}", "Decade")
+    == "line 3: a group has no name"
+  total = each("1970s Total", "Sub-total", "Sum", "All classes", "Total Wellness Fund")
+  expect refusal("{start}{total}{rest}", "Decade")
+    == "line 3: leave out \"{total}\", since the totals are worked out for you"
+}
+
+test "a row is skipped only if its group is blank too, and needs a cell for every heading" {
+  expect refusal("Decade,Class,A\n,,\n70s,1975,1\n \n", "Decade") == "accepted"
+  expect refusal("Decade,Class,A\n70s,,", "Decade") == "line 2: a class has no name"
+  expect refusal("Decade,Class,A\n70s", "Decade") == "line 2: expected 3 cells, but found 1"
+  expect refusal("Class,A,Decade\n1975,1", "Decade") == "line 2: expected 3 cells, but found 2"
+  expect refusal("Class,Decade,A\n1975,70s", "Decade") == "line 2: expected 1 amount, but found 0"
 }
