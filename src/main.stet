@@ -1,4 +1,4 @@
-// round-gifts --unit DOLLARS [FILE]
+// round-gifts --unit DOLLARS [--group-by HEADING] [FILE]
 import cli
 import io
 import system
@@ -10,33 +10,41 @@ import ./sheet
 //
 // FILE is a CSV file with the funds' names in its first row, and then a row for each class: its
 // name, and its exact gifts to each fund. Leave out the totals. With no FILE, reads standard input.
+//
+// With --group-by, one more column names each class's group, such as its decade. Each group's
+// classes are printed together, and are followed by their subtotal if there's more than one.
 data Options {
   file: cli.FileOrDash?,
-  unit: Text,  // round to multiples of this amount, such as 1000
+  unit: Text,       // round to multiples of this amount, such as 1000
+  group_by: Text?,  // add subtotals for the groups in the column with this heading
 }
 
-Options is cli.Cli { file as "FILE", unit as "-u --unit DOLLARS" }
+Options is cli.Cli {
+  file as "FILE", unit as "-u --unit DOLLARS", group_by as "--group-by HEADING"
+}
 
 // The ways that a run can fail. Each one holds the message for the user.
-type Failure = bad_table(Text) | bad_unit(Text) | read_failed(Text) | write_failed(Text)
+type Failure = bad_table(Text) | bad_option(Text) | read_failed(Text) | write_failed(Text)
 
 fn read_unit(text: Str) -> Unit {
   claim if succeeds { money.spells(text, result) }
 
-  cents = money.read(text) catch e { fail Failure.bad_unit("--unit \"{text}\" {e.reason}") }
-  Unit.of(cents) else fail Failure.bad_unit("--unit has to be more than zero")
+  cents = money.read(text) catch e { fail Failure.bad_option("--unit \"{text}\" {e.reason}") }
+  Unit.of(cents) else fail Failure.bad_option("--unit has to be more than zero")
 }
 
-fn read_sheet(file: cli.FileOrDash?) -> sheet.Sheet {
+fn read_sheet(file: cli.FileOrDash?, group_by: Text?) -> sheet.Sheet {
   claim if succeeds {
     any io.Reader.read_all(_, _) returned bytes {
-      bytes.utf8() is some(text) and sheet.read(text) returns read and identical(read, result)
+      bytes.utf8() is some(text)
+        and sheet.read(text, group_by) returns read
+        and identical(read, result)
     }
   }
 
   bytes = io.reader_or_stdin(file?.path()).read_all() catch e { fail Failure.read_failed("{e}") }
   text = bytes.utf8() else fail Failure.bad_table("the table has to be saved as CSV in UTF-8")
-  sheet.read(text) catch e { fail Failure.bad_table("{e}") }
+  sheet.read(text, group_by) catch e { fail Failure.bad_table("{e}") }
 }
 
 fn run(options: Options) {
@@ -45,19 +53,24 @@ fn run(options: Options) {
 
   // Once the table is accepted, only a failed write can keep its report from the user.
   claim if fails {
-    after read_sheet(_) returned _ { io.with_stdout failed }
+    after read_sheet(_, _) returned _ { io.with_stdout failed }
   }
 
-  // What's printed is the report on the table that was read, in the unit that was asked for.
+  // What's printed is the report on the table that was read, in the unit and groups asked for.
   claim if succeeds {
-    any read_sheet(file) returned table {
+    any read_sheet(file, group_by) returned table {
       file == options.file
+        and group_by == options.group_by
         and io.printed() == Report.of(table, read_unit(options.unit)).text().bytes
     }
   }
 
   unit = read_unit(options.unit)
-  output = Report.of(read_sheet(options.file), unit).text()
+  if options.group_by is some(heading) and sheet.is_blank(heading) {
+    fail Failure.bad_option("--group-by can't be blank")
+  }
+
+  output = Report.of(read_sheet(options.file, options.group_by), unit).text()
   io.with_stdout(add => add(output)) catch e {
     fail Failure.write_failed("the output is incomplete: {e}")
   }
@@ -82,7 +95,7 @@ fn main() -> u8 {
   run(options) catch failure {
     return match failure {
       :bad_table(message) => report_error(1, message)
-      :bad_unit(message) | :read_failed(message) => report_error(2, message)
+      :bad_option(message) | :read_failed(message) => report_error(2, message)
       :write_failed(message) => report_error(3, message)
     }
   }

@@ -3,7 +3,6 @@ import unicode
 import ./figures { Figures }
 import ./grid { Grid }
 import ./money { Cents, Unit }
-import ./outline { Outline }
 import ./sheet { Sheet }
 
 data Section { title: Text, rows: List<List<Text>> }
@@ -11,19 +10,28 @@ data Section { title: Text, rows: List<List<Text>> }
 pub type Report { sections: List<Section>, summary: Text }
   claim every section in @sections { section.rows.size > 0 and section.rows[0].size > 0 }
 
-// The funds are above the table and the classes beside it, in the sheet's order.
-spec fn Section.has_labels(self, sheet: Sheet) -> Bool {
-  (height, width) = (sheet.classes.size, sheet.funds.size)
-  @rows.size == height + 2
+// The funds are above the table in the sheet's order, and the rows' labels are beside it in
+// `order`.
+spec fn Section.has_labels(self, sheet: Sheet, order: [Int]) -> Bool {
+  width = sheet.funds.size
+  @rows.size == order.size + 1
     and (every row in @rows { row.size == width + 2 })
     and @rows[0][0] == on_one_line(sheet.corner)
     and (every column, fund in sheet.funds { @rows[0][column + 1] == on_one_line(fund) })
-    and (every row, class in sheet.classes { @rows[row + 1][0] == on_one_line(class) })
     and @rows[0][width + 1] == "Total"
-    and @rows[height + 1][0] == "Total"
+    and every at, row in order { is_label(@rows[at + 1][0], sheet, row) }
 }
 
-// What's written for a figure, counting from the first class and the first fund.
+// A class goes by its name, and a subtotal by its group's, as the group's first class spells it.
+spec fn is_label(label: Str, sheet: Sheet, row: Int) -> Bool {
+  if sheet.classes.get(row) is some(class) { return label == on_one_line(class) }
+  if row == sheet.groups.outline.total_row() { return label == "Total" }
+  sheet.groups.firsts.get(row) is some(first)
+    and sheet.group_names.get(first) is some(group)
+    and label.bytes == on_one_line(group).bytes + " total".bytes
+}
+
+// What's written for a figure, counting from the row below the funds and from the first fund.
 spec fn Section.cell(self, row: Int, column: Int) -> [u8] {
   if @rows.get(row + 1) is some(cells) and cells.get(column + 1) is some(cell) {
     cell.bytes
@@ -33,15 +41,19 @@ spec fn Section.cell(self, row: Int, column: Int) -> [u8] {
 }
 
 pub fn Report.of(sheet: Sheet, unit: Unit) -> Report {
-  spec true_figures = Figures.of(sheet.gifts, Outline.without_subtotals(sheet.classes.size), unit)
+  spec true_figures = Figures.of(sheet.gifts, sheet.groups.outline, unit)
+  spec true_order = sheet.groups.row_order()
   claim never panics
   claim terminates
-  claim result.sections.size == 2, every section in result.sections { section.has_labels(sheet) }
-  claim every row in 0..=sheet.classes.size {
+  claim sheet.groups.are_gathered_in(true_order)
+  claim if sheet.group_column is none { true_order == range_list(0, sheet.classes.size + 1) }
+  claim result.sections.size == 2
+  claim every section in result.sections { section.has_labels(sheet, true_order) }
+  claim every at, row in true_order {
     every column in 0..=sheet.funds.size {
-      money.spells(result.sections[0].cell(row, column), true_figures.rounded.at(row, column))
+      money.spells(result.sections[0].cell(at, column), true_figures.rounded.at(row, column))
         and money.spells_change(
-          result.sections[1].cell(row, column),
+          result.sections[1].cell(at, column),
           true_figures.moves.at(row, column),
         )
     }
@@ -53,60 +65,76 @@ pub fn Report.of(sheet: Sheet, unit: Unit) -> Report {
   spec largest = money.with_cents(true_figures.largest_move)
   claim result.summary == "The figures moved ${in_all} in all, and the largest move was ${largest}."
 
-  figures = Figures.of(sheet.gifts, Outline.without_subtotals(sheet.classes.size), unit)
+  figures = Figures.of(sheet.gifts, sheet.groups.outline, unit)
+  order = sheet.groups.row_order()
   published = Section {
     title: "Gifts in dollars, rounded to multiples of ${money.in_unit(unit, unit)}",
-    rows: labeled(sheet, figures.rounded, amount => money.in_unit(amount, unit)),
+    rows: labeled(sheet, order, figures.rounded, amount => money.in_unit(amount, unit)),
   }
 
   moved = Section {
     title: "How far each figure moved, in dollars (rounded minus exact)",
-    rows: labeled(sheet, figures.moves, money.as_change),
+    rows: labeled(sheet, order, figures.moves, money.as_change),
   }
 
   // In each table, a figure's cell is one down and one across, past the labels.
-  prove every row in 0..figures.rounded.height {
+  prove every at, row in order {
     every column in 0..figures.rounded.width {
-      money.spells(published.cell(row, column), figures.rounded.at(row, column))
+      money.spells(published.cell(at, column), figures.rounded.at(row, column))
     }
   } by {
-    prove published.rows[row + 1][column + 1]
+    prove published.rows[at + 1][column + 1]
       == money.in_unit(figures.rounded.rows[row][column], unit)
   }
 
-  prove every row in 0..figures.moves.height {
+  prove every at, row in order {
     every column in 0..figures.moves.width {
-      money.spells_change(moved.cell(row, column), figures.moves.at(row, column))
+      money.spells_change(moved.cell(at, column), figures.moves.at(row, column))
     }
   } by {
-    prove moved.rows[row + 1][column + 1] == money.as_change(figures.moves.rows[row][column])
+    prove moved.rows[at + 1][column + 1] == money.as_change(figures.moves.rows[row][column])
   }
 
   Report { sections: [published, moved], summary: summary_of(figures) }
 }
 
-// Writes out a table that has totals, with the funds above it and the classes beside it.
-inline fn labeled(sheet: Sheet, table: Grid, write: fn(Cents) -> Text) -> List<List<Text>> {
+// Writes out a table that has totals, with the funds above it and its rows in `order`.
+inline fn labeled(
+  sheet: Sheet,
+  order: [Int],
+  table: Grid,
+  write: fn(Cents) -> Text,
+) -> List<List<Text>> {
   headings = [on_one_line(sheet.corner)] + sheet.funds.map(fund => on_one_line(fund)) + ["Total"]
-  labels = sheet.classes.map(class => on_one_line(class)) + ["Total"]
+  labels = order.map(row => label_of(sheet, row))
   spec first_row = headings
   var rows: List<List<Text>> = [headings]
-  for row, label in labels {
-    invariant rows.size == row + 1, rows[0] == first_row
+  for at, label in labels {
+    invariant rows.size == at + 1, rows[0] == first_row
 
     // Each row so far is its label, and then its figures.
-    invariant every above in 0..row {
+    invariant every above in 0..at {
       rows[above + 1].size == table.width + 1
         and rows[above + 1][0] == labels[above]
         and every column in 0..table.width {
-          rows[above + 1][column + 1] == write(table.rows[above][column])
+          rows[above + 1][column + 1] == write(table.rows[order[above]][column])
         }
     }
 
-    rows.push([label] + table.rows[row].map(write))
+    rows.push([label] + table.rows[order[at]].map(write))
   }
 
   rows
+}
+
+fn label_of(sheet: Sheet, row: Int) -> Text {
+  proved require 0 <= row <= sheet.groups.outline.total_row()
+  claim never panics
+  claim is_label(result, sheet, row)
+
+  if row < sheet.classes.size { return on_one_line(sheet.classes[row]) }
+  if row == sheet.groups.outline.total_row() { return "Total" }
+  "{on_one_line(sheet.group_names[sheet.groups.firsts[row]])} total"
 }
 
 const line_breaks = ascii_set("\n\r")

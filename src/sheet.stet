@@ -284,6 +284,8 @@ fn key_of(name: Str) -> Text {
   unicode.name_key(unicode.words(visible).join(" "))
 }
 
+pub fn is_blank(name: Str) -> Bool { key_of(name).is_empty() }
+
 // A name's words without its punctuation, such as a colon, a "($)" or a footnote's mark.
 fn words_in(key: Str) -> List<Str> {
   parts = unicode.split_where(key, char => not (unicode.is_letter(char) or unicode.is_digit(char)))

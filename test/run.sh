@@ -31,6 +31,7 @@ expect_text err 'no such file or folder'
 
 expect_exit 0 "$PROGRAM" --help
 expect_text out usage
+expect_text out '--group-by HEADING'
 
 if [ -w /dev/full ]; then
   expect_exit 3 sh -c '"$PROGRAM" --unit 1000 gifts.csv > /dev/full'
