@@ -322,12 +322,30 @@ test "a blank heading exits with 2, even if a column has one" with scenarios {
 }
 
 type Side = Int where 1 <= it <= 3
+type Height = Int where 1 <= it <= 4
 
 data Gift { cents: Int, style: Style, is_padded: Bool }
 
-data DrawnTable { gifts: [Gift; 9], height: Side, width: Side, is_from_windows: Bool }
+// Each class's group, and how many of the other columns come before the column of groups.
+data Grouping { groups: [Group; 4], column: u8 }
 
-const class_names: List<Text> = ["1990", "Class of '75", "Friends"]
+// The first two are one group.
+table Group | cell: Str         | key: Int {
+  reunion   | "Reunion classes" | 0
+  shouted   | "REUNION CLASSES" | 0
+  friends   | "Friends"         | 1
+  decade    | "1970s"           | 2
+}
+
+data DrawnTable {
+  gifts: [Gift; 9],
+  height: Height,
+  width: Side,
+  grouping: Grouping?,
+  is_from_windows: Bool,
+} where height * width <= 9
+
+const class_names: List<Text> = ["1990", "Class of '75", "Friends", "1970s"]
 const fund_names: List<Text> = ["Library", "Arts, Music", "Café"]
 
 fn DrawnTable.classes(self) -> List<Text> { copy class_names[..@height] }
@@ -345,12 +363,18 @@ fn Gift.cell(self) -> Text {
 }
 
 fn DrawnTable.csv(self) -> Text {
-  var lines: List<Text> = ["Class,{@funds().map(fund => "\"{fund}\"").join(",")}"]
+  var rows: List<List<Text>> = [["Class"] + @funds().map(fund => "\"{fund}\"")]
   for row, class in @classes() {
-    cells = @gifts[row * @width..][..@width].map(gift => gift.cell())
-    lines.push("{class},{cells.join(",")}")
+    rows.push([class] + @gifts[row * @width..][..@width].map(gift => gift.cell()))
   }
 
+  if @grouping is some(grouping) {
+    column = Int(grouping.column) % (@width + 2)
+    rows[0].insert(column, "Group")
+    for class in 0..@height { rows[class + 1].insert(column, grouping.groups[class].cell) }
+  }
+
+  lines = rows.map(cells => cells.join(","))
   if @is_from_windows { "\u{feff}{lines.join("\r\n")}\r\n,,\r\n" } else { lines.join("\n") }
 }
 
@@ -366,24 +390,43 @@ fn cents_in(cell: Str) -> Cents {
   if cell.contains(".") { number } else { number * 100 }
 }
 
-// The cells that a printed table of these figures should have.
+// The classes in each group, in the order that the groups first appear.
+fn DrawnTable.groups(self) -> List<List<Int>> {
+  classes = List.filled_by(@height, class => class)
+  grouping = @grouping else return classes.map(class => [class] + List<Int>())
+  classes.group_by(class => grouping.groups[class].key).values()
+}
+
+fn DrawnTable.subtotals(self) -> List<List<Int>> { @groups().filter(group => group.size > 1) }
+
+// The cells that a printed table should have, given its figures in the model's order.
 fn DrawnTable.labeled(self, figures: [Text]) -> List<List<Text>> {
-  var rows: List<List<Text>> = [["Class"] + @funds() + ["Total"]]
-  for row, label in @classes() + ["Total"] {
-    rows.push([label] + figures[row * (@width + 1)..][..@width + 1])
+  by_row = figures.chunks(@width + 1).map(row => copy row)
+  var rows: List<List<Text>> = [["Class"] + @funds() + ["Total"]], next_total = @height
+  for group in @groups() {
+    for class in group { rows.push([class_names[class]] + by_row[class]) }
+    if group.size > 1 and @grouping is some(grouping) {
+      rows.push(["{grouping.groups[group[0]].cell} total"] + by_row[next_total])
+      next_total += 1
+    }
   }
 
-  rows
+  rows + [["Total"] + by_row[next_total]]
 }
 
 // Takes only the rounded entries from the report, and works out what all the rest has to be.
 fn check_report(report: Str, drawn: DrawnTable, unit: Unit) {
   parts = report.split_text("\n\n").list()
   expect parts.size == 5
-  entries = cells_in(parts[1])[1..=drawn.height].flat_map(row => row[1..=drawn.width].map(cents_in))
-  rounded = models.model_figures(entries, drawn.width)
-  exact = models.model_figures(drawn.entries(), drawn.width)
-  least = models.least_distance_of_all(drawn.entries(), drawn.width, unit)
+  printed = cells_in(parts[1])
+  entries = drawn.classes().flat_map(class => {
+    row = printed.first_where(cells => cells[0] == class) else panic("a class is missing")
+    row[1..=drawn.width].map(cents_in)
+  })
+
+  rounded = models.model_figures(entries, drawn.width, drawn.subtotals())
+  exact = models.model_figures(drawn.entries(), drawn.width, drawn.subtotals())
+  least = models.least_distance_of_all(drawn.entries(), drawn.width, unit, drawn.subtotals())
   expect models.model_distance(exact, rounded, unit) == least
 
   style = Style { least_places: if unit % 100 == 0 { 0 } else { 2 } }
@@ -400,18 +443,22 @@ fn check_report(report: Str, drawn: DrawnTable, unit: Unit) {
   expect parts[4] == "The figures moved ${in_all} in all, and the largest move was ${at_most}.\n"
 }
 
-test "a drawn table is followed from its CSV to the printed report" (
+test "a drawn table is followed from its CSV to the printed report, with groups and without" (
   drawn: DrawnTable,
+  grouping: Grouping,
   drawn_unit: Unit,
   unit_style: Style,
 ) with scenarios {
   with_tool(() => {
-    for unit in [drawn_unit, 250, 100_000] {
-      command = "--unit {unit_style.write(unit)}"
-      first = run_command(command, input: drawn.csv())
-      expect first.exit_code == 0 and first.stderr == ""
-      check_report(first.stdout, drawn, unit)
-      expect run_command(command, input: drawn.csv()) == first
+    for table in [DrawnTable { ..drawn, grouping: none }, DrawnTable { ..drawn, grouping }] {
+      option = if table.grouping is none { "" } else { " --group-by Group" }
+      for unit in [drawn_unit, 250, 100_000] {
+        command = "--unit {unit_style.write(unit)}{option}"
+        first = run_command(command, input: table.csv())
+        expect first.exit_code == 0 and first.stderr == ""
+        check_report(first.stdout, table, unit)
+        expect run_command(command, input: table.csv()) == first
+      }
     }
   })
 }
