@@ -4,6 +4,7 @@
 // This is a minimum-cost flow, found by successive shortest paths. It starts from each figure's
 // nearest multiple, and then carries one unit of surplus at a time to a line with a shortfall.
 import ./grid
+import ./lines
 import ./money { Cents }
 import ./moves { Moves, passed_a_unit }
 import ./search { Search }
@@ -15,8 +16,8 @@ pub fn balance(edit moves: Moves) -> ProofOnly<List<Cents>> {
   proved require moves.are_nearest()
   claim never panics
   claim terminates
-  claim moves.exact == old moves.exact, moves.unit == old moves.unit
-  claim moves.grid.lines_sum_to_zero(), moves.is_priced_by(result)
+  claim moves.exact == old moves.exact, moves.unit == old moves.unit, moves.lines == old moves.lines
+  claim moves.lines.add_up(moves.grid), moves.is_priced_by(result)
 
   var prices = List.filled<Cents>(moves.line_count(), 0)
   for line in 0..moves.line_count() {
@@ -67,7 +68,7 @@ fn flip_along_route(edit moves: Moves, found: Search, _prices: ProofOnly<List<Ce
     is_free(found, moves, _prices, found.line)
   claim never panics
   claim terminates
-  claim moves.exact == old moves.exact, moves.unit == old moves.unit
+  claim moves.exact == old moves.exact, moves.unit == old moves.unit, moves.lines == old moves.lines
   claim passed_a_unit(old moves, moves, found.start, found.line), moves.is_priced_by(_prices)
 
   var line = found.line

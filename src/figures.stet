@@ -76,7 +76,7 @@ spec fn moved_across(moves: Grid, row: Int, count: Int) -> Int {
 
 // Returns how far the figures moved in all, and how far the farthest did.
 fn measure(moves: Grid) -> (Cents, Cents) {
-  proved require moves.is_within(1 << 63), 0 < moves.height * moves.width <= (1 << 48) + 1
+  proved require moves.is_within(1 << 63), 0 < moves.height * moves.width <= 1 << 50
   claim never panics
   claim result.0 == range_list(0, moves.height).sum(row => moved_across(moves, row, moves.width))
   claim is_largest(result.1, moves)

@@ -46,11 +46,6 @@ pub spec fn Grid.is_with_totals(self, gifts: Grid) -> Bool {
     }
 }
 
-pub spec fn Grid.lines_sum_to_zero(self) -> Bool {
-  (every row in 0..@height { @sum_across(row, @width) == 0 })
-    and (every column in 0..@width { @sum_down(column, @height) == 0 })
-}
-
 pub spec fn Grid.is_within(self, limit: Int) -> Bool {
   every row in 0..@height {
     every column in 0..@width { -limit <= @at(row, column) <= limit }
@@ -66,8 +61,8 @@ pub spec fn Grid.fits_in_a_file(self) -> Bool {
     and (@height + 1) * (@width + 1) <= (1 << 48) + 1
 }
 
-// There's room to round the figures in 128 bits, and to keep a list of the rows and columns.
-pub spec fn Grid.has_room(self) -> Bool { @is_within(1 << 120) and @height + @width <= 1 << 48 }
+// There's room to round the figures in 128 bits, and to add up their moves.
+pub spec fn Grid.has_room(self) -> Bool { @is_within(1 << 120) and @height * @width <= 1 << 50 }
 
 pub inline fn Grid.filled_by(height: Size, width: Size, amount: fn(Int, Int) -> Cents) -> Grid {
   claim result.height == height, result.width == width
@@ -97,24 +92,14 @@ pub fn Grid.set(edit self, row: Int, column: Int, amount: Cents) {
     }
   }
 
-  claim every r in 0..@height {
-    @sum_across(r, @width)
-      == (old self).sum_across(r, @width)
-        + if r == row { amount - (old self).at(row, column) } else { 0 }
-  }
-
-  claim every c in 0..@width {
-    @sum_down(c, @height)
-      == (old self).sum_down(c, @height)
-        + if c == column { amount - (old self).at(row, column) } else { 0 }
-  }
-
   @rows[row][column] = amount
 }
 
 pub fn Grid.plus(self, other: Grid) -> Grid {
   require other.height == @height, other.width == @width
   proved require @is_within(1 << 120), other.is_within(1 << 63)
+  claim never panics
+  claim terminates
   claim result.height == @height, result.width == @width
   claim every row in 0..@height {
     every column in 0..@width {
@@ -122,22 +107,7 @@ pub fn Grid.plus(self, other: Grid) -> Grid {
     }
   }
 
-  claim if @lines_sum_to_zero() and other.lines_sum_to_zero() { result.lines_sum_to_zero() }
-
-  sum = Grid.filled_by(
-    @height,
-    @width,
-    (row, column) => @rows[row][column] + other.rows[row][column],
-  )
-  prove every row in 0..@height {
-    sum.sum_across(row, @width) == @sum_across(row, @width) + other.sum_across(row, @width)
-  }
-
-  prove every column in 0..@width {
-    sum.sum_down(column, @height) == @sum_down(column, @height) + other.sum_down(column, @height)
-  }
-
-  sum
+  Grid.filled_by(@height, @width, (row, column) => @rows[row][column] + other.rows[row][column])
 }
 
 pub fn Grid.row_sums(self) -> List<Cents> {
@@ -174,6 +144,10 @@ pub fn Grid.with_totals(self) -> Grid {
   claim never panics
   claim terminates
   claim result.has_room()
+  claim every row in 0..@height {
+    every column in 0..=@width { result.at(row, column).abs() <= @width << 63 }
+  }
+
   claim result.is_with_totals(self)
 
   across = @row_sums()

@@ -57,18 +57,40 @@ pub fn Groups.by(keys: [Text]) -> Groups {
   claim result.are_by(keys)
 
   firsts = first_appearances(keys)
+  prove every a in 0..keys.size {
+    every b in 0..keys.size { (firsts[a] == firsts[b]) == (keys[a] == keys[b]) }
+  }
 
   // A group gets its subtotal when its second class turns up.
   var subtotaled = List<Int>(), subtotal_by_first = List.filled<Int?>(keys.size, none)
   for class, first in firsts {
+    invariant subtotal_by_first.size == keys.size, subtotaled.size <= class
+    invariant outline.are_below(subtotal_by_first, subtotaled.size)
+
+    // The two lists are each other's inverse.
+    invariant every subtotal, group in subtotaled {
+      0 <= group < keys.size and firsts[group] == group and subtotal_by_first[group] == subtotal
+    }
+
+    invariant every group, item in subtotal_by_first {
+      if item is some(subtotal) {
+        subtotaled[subtotal] == group
+          and any later in 0..class { later != group and firsts[later] == group }
+      }
+    }
+
+    invariant every earlier in 0..class {
+      if firsts[earlier] != earlier { subtotal_by_first[firsts[earlier]] is not none }
+    }
+
     if first != class and subtotal_by_first[first] is none {
       subtotal_by_first[first] = subtotaled.size
       subtotaled.push(first)
     }
   }
 
-  outline = Outline(subtotaled.size, firsts.map(first => subtotal_by_first[first]))
-  Groups { outline, firsts: firsts + subtotaled }
+  subtotal_of = firsts.map(first => subtotal_by_first[first])
+  Groups { outline: Outline(subtotaled.size, subtotal_of), firsts: firsts + subtotaled }
 }
 
 fn first_appearances(keys: [Text]) -> List<Int> {
@@ -76,7 +98,14 @@ fn first_appearances(keys: [Text]) -> List<Int> {
   claim are_firsts(result, keys)
 
   var firsts = List<Int>(), first_by_key = Map<Text, Int>()
-  for class, key in keys { firsts.push(first_by_key.get_or_insert(key, class)) }
+  for class, key in keys {
+    invariant are_firsts(firsts, keys[..class])
+    invariant every earlier in 0..class { first_by_key.get(keys[earlier]) == firsts[earlier] }
+    invariant every known, first in first_by_key { 0 <= first < class and keys[first] == known }
+
+    firsts.push(first_by_key.get_or_insert(key, class))
+  }
+
   firsts
 }
 
@@ -101,6 +130,6 @@ pub fn Groups.row_order(self) -> List<Int> {
   claim @are_gathered_in(result)
   claim if @are_separate() { result == range_list(0, @outline.class_count() + 1) }
 
-  rows = List.filled_by(@outline.total_row(), row => row)
-  rows.sorted_by(row => (@firsts[row], row)) + [@outline.total_row()]
+  places = List.filled_by(@outline.total_row(), row => (@firsts[row], row))
+  places.sorted().map(((_, row)) => row) + [@outline.total_row()]
 }

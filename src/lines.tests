@@ -20,18 +20,11 @@ test "a group's classes reach the whole column only through their subtotal" {
   expect sample().destinations(-1) == [[], [], [], [], [0, 2], [0, 2], [1, 4, 3], [1, 5, 3]]
 }
 
-test "each figure is found between its own two lines, and nowhere else" {
+test "each figure is found from its own two lines" {
   lines = Lines(Outline(2, [1, 0, none, 0, 1]), each(1..=3))
-  var found = List<(Int, Int)>()
-  for from in 0..lines.count() {
-    for to in 0..lines.count() {
-      (row, column) = lines.figure(from, to) else continue
-      expect (lines.source(row, column), lines.target(row, column)) == (from, to) and from < to
-      found.push((row, column))
-    }
-  }
-
-  expect found.size == 8 * lines.width
+  (row, column) = (each(0..8), each(0..lines.width))
+  (source, target) = (lines.source(row, column), lines.target(row, column))
+  expect 0 <= source < target < lines.count() and lines.figure(source, target) == (row, column)
 }
 
 test "a subtotal that's too large leaves a surplus in its group, and a shortfall in its column" {

@@ -20,7 +20,8 @@ pub type Moves {
 }
   claim are_to_neighbors(@grid, @exact, @unit)
   claim money.is_nearest(@exact.last() + @grid.last(), @exact.last(), @unit)
-  claim are_surpluses(@surpluses, @grid)
+  claim @lines.fit(@grid), @lines.are_surpluses(@surpluses, @grid)
+  claim @lines.are_outflows(@outflows, @grid)
   claim every surplus in @surpluses { surplus % @unit == 0 }
 
 // Each move takes its figure to the multiple just above or just below it.
@@ -30,14 +31,6 @@ pub spec fn are_to_neighbors(moves: Grid, exact: Grid, unit: Int) -> Bool {
       money.is_neighbor(exact.at(row, column) + moves.at(row, column), exact.at(row, column), unit)
     }
   }
-}
-
-pub spec fn are_surpluses(surpluses: [Cents], moves: Grid) -> Bool {
-  surpluses.size == moves.height + moves.width
-    and (every row in 0..moves.height { surpluses[row] == moves.sum_across(row, moves.width) })
-    and (every column in 0..moves.width {
-      surpluses[moves.height + column] == -moves.sum_down(column, moves.height)
-    })
 }
 
 // One unit of surplus has gone from one line to another, and the other lines' are as they were.
@@ -58,29 +51,30 @@ pub spec fn Moves.are_nearest(self) -> Bool {
 
 // The moves that round each figure by itself.
 pub fn Moves.to_nearest(exact: Grid, lines: Lines, unit: Unit) -> Moves {
-  proved require exact.lines_sum_to_zero(), exact.has_room()
+  proved require lines.add_up(exact), exact.has_room()
   claim never panics
-  claim result.exact == exact, result.unit == unit
+  claim result.exact == exact, result.unit == unit, result.lines == lines
   claim result.are_nearest()
+
+  prove every row in exact.rows {
+    every amount in row { -(1 << 120) <= amount <= 1 << 120 }
+  }
 
   grid = Grid.filled_by(exact.height, exact.width, (row, column) => {
     money.nearest_multiple(exact.rows[row][column], unit) - exact.rows[row][column]
   })
 
   surpluses = lines.surpluses(grid)
-  proof surpluses_are_multiples(surpluses, grid, exact, unit)
+  proof surpluses_are_multiples(lines, grid, exact, unit)
   Moves { exact: proof_only(exact), grid, unit, lines, outflows: lines.outflows(grid), surpluses }
 }
 
 pub fn Moves.line_count(self) -> Int { @surpluses.size }
 
-// The flow from one line to another, which is 0 if they don't cross.
-pub fn Moves.flow(self, from: Int, to: Int) -> Cents {
-  require 0 <= from < @line_count(), 0 <= to < @line_count()
+pub spec fn Moves.flow(self, from: Int, to: Int) -> Int {
   claim -@unit < result < @unit
 
-  (row, column) = @lines.figure(min(from, to), max(from, to)) else return 0
-  if from < to { @grid.rows[row][column] } else { -@grid.rows[row][column] }
+  @lines.flow(@grid, from, to)
 }
 
 // Whether the two lines are the last row and the last column, in either order.
@@ -92,10 +86,10 @@ pub fn Moves.is_pinned(self, from: Int, to: Int) -> Bool {
 // Rounds the figure where two lines cross the other way, which passes one unit of surplus from the
 // first to the second. A figure that's on a multiple has no flow, so it can never be flipped.
 pub fn Moves.flip(edit self, from: Int, to: Int) {
-  require 0 <= from < @line_count(), 0 <= to < @line_count(), @flow(from, to) > 0
-  require not @is_pinned(from, to)
+  proved require @can_flip(from, to)
   claim never panics
-  claim @exact == old @exact, @unit == old @unit, passed_a_unit(old self, self, from, to)
+  claim @exact == old @exact, @unit == old @unit, @lines == old @lines
+  claim passed_a_unit(old self, self, from, to)
   claim every a in 0..@surpluses.size {
     every b in 0..@surpluses.size {
       @flow(a, b)
@@ -104,13 +98,27 @@ pub fn Moves.flip(edit self, from: Int, to: Int) {
     }
   }
 
-  proof surplus_is_bounded(self, from)
-  proof surplus_is_bounded(self, to)
-  (row, column) = @lines.figure(min(from, to), max(from, to)) else panic("there's a flow")
-  flow = @flow(from, to) - @unit
-  @grid.set(row, column, if from < to { flow } else { -flow })
+  proof lines.surplus_is_bounded(@lines, @grid, from)
+  proof lines.surplus_is_bounded(@lines, @grid, to)
+  proof lines.figure_of_flow(@lines, @grid, from, to)
+  (row, column) = @lines.figure(min(from, to), max(from, to))
+  move = @grid.rows[row][column]
+  spec before = @grid
+  spec listed = @outflows
+  proof lines.flow_of_figure(@lines, @grid, row, column)
+  proof grand_total_is_pinned(self, row, column)
+  @grid.set(row, column, if move > 0 { move - @unit } else { move + @unit })
+  proof lines.flow_after_change(@lines, before, @grid, row, column)
+  proof lines.surplus_after_change(@lines, before, @grid, row, column)
   @outflows[from].retain(outflow => outflow.to != to)
-  @outflows[to].push(Flow { to: from, amount: -flow })
+  @outflows[to].push(Flow { to: from, amount: @unit - move.abs() })
+  prove every a in 0..listed.size {
+    every b in 0..listed.size {
+      if lines.leads_to(listed[a], b) and (a != from or b != to) { lines.leads_to(@outflows[a], b) }
+    }
+  }
+
+  prove lines.leads_to(@outflows[to], from)
   @surpluses[from] -= @unit
   @surpluses[to] += @unit
 }

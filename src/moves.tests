@@ -13,12 +13,12 @@ test "rounding each figure by itself leaves surpluses" {
 
 test "a flip rounds one figure the other way, and passes on one unit" {
   var moves = sample()
-  expect moves.flip_cost(moves.flow(0, 3)) == 2
+  expect moves.outflows[0].has(Flow { to: 3, amount: 4 }) and moves.flip_cost(4) == 2
   moves.flip(0, 3)
   expect moves.grid.rows == [[-6, 3, 3], [-4, 0, 4], [0, -3, 3]]
   expect moves.surpluses == [0, 0, 0, 10, 0, -10]
 
-  expect moves.flip_cost(moves.flow(3, 0)) == -2
+  expect moves.outflows[3].has(Flow { to: 0, amount: 6 }) and moves.flip_cost(6) == -2
   moves.flip(3, 0)
   expect moves.grid == sample().grid
   expect moves.surpluses == sample().surpluses

@@ -5,6 +5,8 @@
 import ./grid { Grid }
 import ./money { Cents }
 
+part proofs/outline
+
 pub type Outline {
   pub readonly subtotal_count: Size,
   pub readonly subtotal_of: List<Int?>,  // for each class, the subtotal that counts it, if any
@@ -33,13 +35,11 @@ pub fn Outline.total_row(self) -> Int { @class_count() + @subtotal_count }
 
 // What a subtotal's own classes have in a column, among the first `count` classes.
 pub spec fn Outline.group_sum(self, table: Grid, subtotal: Int, column: Int, count: Int) -> Int {
-  range_list(0, count).sum(class => {
-    if 0 <= class < @subtotal_of.size and @subtotal_of[class] == subtotal {
-      table.at(class, column)
-    } else {
-      0
-    }
-  })
+  range_list(0, count).sum(class => @counted(subtotal, class, table.at(class, column)))
+}
+
+pub spec fn Outline.counted(self, subtotal: Int, class: Int, amount: Int) -> Int {
+  if 0 <= class < @subtotal_of.size and @subtotal_of[class] == subtotal { amount } else { 0 }
 }
 
 // Every row ends in its total, each subtotal is the sum of its own classes, and the Total row
@@ -80,19 +80,44 @@ pub fn Outline.with_totals(self, gifts: Grid) -> Grid {
 
   classes = gifts.height
   plain = gifts.with_totals()
+  prove classes * ((plain.width - 1) << 63) <= 1 << 112, (@total_row() + 1) * plain.width <= 1 << 50
   subtotals = List.filled_by(plain.width, column => @subtotals_in(plain, column))
-  Grid.filled_by(@total_row() + 1, plain.width, (row, column) => {
+  table = Grid.filled_by(@total_row() + 1, plain.width, (row, column) => {
     if classes <= row < @total_row() {
       subtotals[column][row - classes]
     } else {
       plain.rows[min(row, classes)][column]
     }
   })
+
+  prove plain.is_within(1 << 120)
+  prove every column in 0..plain.width {
+    every subtotal in 0..@subtotal_count { -(1 << 112) <= subtotals[column][subtotal] <= 1 << 112 }
+  }
+
+  proof subtotals_add_up(self, plain, table)
+  table
 }
 
 fn Outline.subtotals_in(self, table: Grid, column: Int) -> List<Cents> {
+  spec limit = (table.width - 1) << 63
+  proved require table.height > @class_count(), 0 <= column < table.width
+  proved require @class_count() * limit <= 1 << 112
+  proved require every class in 0..@class_count() { table.at(class, column).abs() <= limit }
+  claim never panics
+  claim result.size == @subtotal_count,
+    every subtotal, sum in result {
+      sum == @group_sum(table, subtotal, column, @class_count()) and -(1 << 112) <= sum <= 1 << 112
+    }
+
   var sums = List.filled<Cents>(@subtotal_count, 0)
   for class, item in @subtotal_of {
+    invariant sums.size == @subtotal_count,
+      every subtotal, sum in sums {
+        sum == @group_sum(table, subtotal, column, class) and -class * limit <= sum <= class * limit
+      }
+
+    prove (class + 1) * limit <= @class_count() * limit
     if item is some(subtotal) { sums[subtotal] += table.rows[class][column] }
   }
 

@@ -67,6 +67,11 @@ pub fn Report.of(sheet: Sheet, unit: Unit) -> Report {
 
   figures = Figures.of(sheet.gifts, sheet.groups.outline, unit)
   order = sheet.groups.row_order()
+  prove every row in order { 0 <= row < figures.rounded.height }
+  prove every row in figures.rounded.rows {
+    every amount in row { amount % unit == 0 }
+  }
+
   published = Section {
     title: "Gifts in dollars, rounded to multiples of ${money.in_unit(unit, unit)}",
     rows: labeled(sheet, order, figures.rounded, amount => money.in_unit(amount, unit)),
@@ -105,6 +110,8 @@ inline fn labeled(
   table: Grid,
   write: fn(Cents) -> Text,
 ) -> List<List<Text>> {
+  proved require every row in order { 0 <= row <= sheet.groups.outline.total_row() }
+
   headings = [on_one_line(sheet.corner)] + sheet.funds.map(fund => on_one_line(fund)) + ["Total"]
   labels = order.map(row => label_of(sheet, row))
   spec first_row = headings

@@ -4,7 +4,7 @@ import ./balance
 import ./grid { Grid }
 import ./lines { Lines }
 import ./money { Cents, Unit }
-import ./moves { Moves }
+import ./moves { Moves, grand_total_is_pinned }
 import ./outline { Outline }
 
 part proofs/rounding, proofs/closest
@@ -69,10 +69,14 @@ pub fn round_table(exact: Grid, outline: Outline, unit: Unit) -> Grid {
   }
 
   signed = with_totals_negated(exact)
-  var moves = Moves.to_nearest(signed, Lines(outline, exact.width), unit)
+  network = Lines(outline, exact.width)
+  proof negating_totals_keeps_sums(network, signed, exact)
+  var moves = Moves.to_nearest(signed, network, unit)
   _prices = balance.balance(edit moves)
   signed_result = signed.plus(moves.grid)
   rounded = with_totals_negated(signed_result)
+  proof lines.surpluses_add(network, signed, moves.grid, signed_result)
+  proof negating_totals_keeps_sums(network, signed_result, rounded)
   prove every row in 0..exact.height {
     every column in 0..exact.width {
       money.is_neighbor(rounded.at(row, column), exact.at(row, column), unit)
@@ -92,22 +96,16 @@ pub fn round_table(exact: Grid, outline: Outline, unit: Unit) -> Grid {
   rounded
 }
 
-// A table adds up just when this makes every row and column sum to zero, so its totals can be
-// rounded like any other figure. Doing it twice gives the table back.
+// A table adds up just when this makes all of its lines add up, so its totals can be rounded like
+// any other figure. Doing it twice gives the table back.
 fn with_totals_negated(table: Grid) -> Grid {
   proved require table.is_within(1 << 121)
   claim never panics
+  claim terminates
   claim has_totals_negated(result, table)
-  claim if table.adds_up() { result.lines_sum_to_zero() }
-  claim if table.lines_sum_to_zero() and table.height > 0 and table.width > 0 { result.adds_up() }
 
-  signed = Grid.filled_by(table.height, table.width, (row, column) => {
+  Grid.filled_by(table.height, table.width, (row, column) => {
     amount = table.rows[row][column]
     if (row == table.height - 1) == (column == table.width - 1) { amount } else { -amount }
   })
-
-  // Each grid is the other with its totals negated, which gives one claim each way.
-  proof negating_totals_keeps_sums(signed, table)
-  proof negating_totals_keeps_sums(table, signed)
-  signed
 }

@@ -98,6 +98,14 @@ spec fn has_cell(cells: [List<u8>], column: Int?, text: Str) -> Bool {
   column is some(at) and 0 <= at < cells.size and cells[at] == text.bytes
 }
 
+spec fn is_headed(cells: [List<u8>], column: Int?, heading: Str) -> Bool {
+  column is some(at)
+    and 0 <= at < cells.size
+    and cells[at].size <= 1 << 48
+    and cells[at].utf8() is some(cell)
+    and key_of(cell) == key_of(heading)
+}
+
 spec fn bytes_of(cells: [Text]) -> List<List<u8>> { cells.map(cell => cell.bytes) }
 
 fn without_spaces_around_quotes(text: Str) -> Text {
@@ -107,16 +115,16 @@ fn without_spaces_around_quotes(text: Str) -> Text {
 // Each row is checked before the next is read, so that the first mistake is the one that's
 // reported.
 pub fn read(text: Str, group_by: Str? = none) -> Sheet {
+  spec file_rows = rows_in(csv.without_bom(without_spaces_around_quotes(text), true))
   claim never panics
   claim terminates
-  claim if succeeds {
-    result.is_from(rows_in(csv.without_bom(without_spaces_around_quotes(text), true)))
-  }
+  claim if succeeds { result.is_from(file_rows) }
 
-  // Classes are grouped only if that's asked for, and then just by their groups' names.
+  // Classes are grouped only if that's asked for, and then by the names under that heading.
   claim if succeeds { (result.group_column is none) == (group_by is none) }
-  claim if succeeds and group_by is not none {
-    result.groups.are_by(result.group_names.map(name => key_of(name)))
+  claim if succeeds and group_by is some(heading) {
+    is_headed(file_rows[0], result.group_column, heading)
+      and result.groups.are_by(result.group_names.map(name => key_of(name)))
   }
 
   // No class's gifts are taken for the names of the funds.
@@ -150,7 +158,13 @@ pub fn read(text: Str, group_by: Str? = none) -> Sheet {
   if header.looks_like_a_class() { fail header.problem("the first row has to name the funds") }
 
   var fund_keys = Set<Text>()
-  for fund in funds { header.check_name(:fund, fund, edit fund_keys) }
+  for at, fund in funds {
+    invariant every earlier in 0..at {
+      not mentions_totals(funds[earlier]) or ends_in_fund(funds[earlier])
+    }
+
+    header.check_name(:fund, fund, edit fund_keys)
+  }
 
   var class_keys = Set<Text>(), classes = List<Text>(), amounts = List<List<Cents>>()
   var group_names = List<Text>()
@@ -226,6 +240,8 @@ fn next_row(edit reader: csv.Reader) -> Row? {
 fn Row.problem(self, message: Str) -> Problem { Problem { line: @line, message } }
 
 fn Row.column_headed(self, heading: Str) -> Int {
+  claim if succeeds { is_headed(bytes_of(@cells), result, heading) }
+
   key = key_of(heading)
   keys = @cells.map(cell => key_of(cell))
   column = keys.find(key) else fail @problem("no column is headed \"{heading}\"")

@@ -3,18 +3,16 @@ part of balance
 // Whatever flows out of one line flows into another.
 proof fn no_surplus_means_no_shortfall(moves: Moves) {
   require every surplus in moves.surpluses { surplus <= 0 }
-  claim moves.grid.lines_sum_to_zero()
+  claim moves.lines.add_up(moves.grid)
 
-  spec height = moves.grid.height
-  spec width = moves.grid.width
-  grid.totals_agree(moves.grid)
-  grid.all_are_within(
-    0,
-    width,
-    column => moves.grid.sum_down(column, height),
-    height,
-    row => moves.grid.sum_across(row, width),
+  lines.weigh_by_lines_or_figures(
+    moves.lines,
+    moves.grid,
+    _ => -1,
+    line => -moves.lines.surplus(moves.grid, line),
+    (_, _) => 0,
   )
+  grid.no_term_is_negative(moves.surpluses.size, line => -moves.lines.surplus(moves.grid, line))
 }
 
 // The flips on the route to `end` can be made, and have no net cost. It's simpler to say so of

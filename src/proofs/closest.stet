@@ -28,6 +28,7 @@ proof fn no_rival_is_closer(
   require is_rounding(rounded, exact, moves.lines.outline, moves.unit),
     is_rounding(rival, exact, moves.lines.outline, moves.unit)
   require moves.grid.height == height, moves.grid.width == width, moves.is_priced_by(prices)
+  require exact.has_room()
   require every row in 0..height {
     every column in 0..width {
       moves.grid.at(row, column) == signed_at(rounded, row, column) - signed_at(exact, row, column)
@@ -39,7 +40,8 @@ proof fn no_rival_is_closer(
   only_one_is_nearest(rounded.last(), rival.last(), exact.last(), moves.unit)
   prove every row in 0..height {
     every column in 0..width {
-      (prices[row] - prices[height + column]) * change(rounded, rival, row, column)
+      toll(moves.lines, prices, rival, row, column)
+          - toll(moves.lines, prices, rounded, row, column)
         <= moves.unit * loss(exact, rounded, rival, row, column)
     }
   } by {
@@ -51,41 +53,33 @@ proof fn no_rival_is_closer(
     )
     spec move = moves.grid.at(row, column)
     spec shift = change(rounded, rival, row, column)
-    prove moves.flow(row, height + column) == move, moves.flow(height + column, row) == -move
+    spec source = moves.lines.source_of(row, column)
+    spec target = moves.lines.target_of(row, column)
+    lines.flow_of_figure(moves.lines, moves.grid, row, column)
+    grand_total_is_pinned(moves, row, column)
     prove if move > 0 and shift != 0 {
-      moves.can_flip(row, height + column) and moves.net_cost(prices, row, height + column) >= 0
+      moves.can_flip(source, target) and moves.net_cost(prices, source, target) >= 0
     }
 
     prove if move < 0 and shift != 0 {
-      moves.can_flip(height + column, row) and moves.net_cost(prices, height + column, row) >= 0
+      moves.can_flip(target, source) and moves.net_cost(prices, target, source) >= 0
     }
 
     prove loss(exact, rounded, rival, row, column) == (move + shift).abs() - move.abs()
-    flip_costs_its_price(move, shift, prices[row] - prices[height + column], moves.unit)
+    flip_costs_its_price(move, shift, prices[source] - prices[target], moves.unit)
+    prove toll(moves.lines, prices, rival, row, column)
+        - toll(moves.lines, prices, rounded, row, column)
+      == (prices[source] - prices[target]) * shift
   }
 
-  adds_up_as_sums_of_zero(rounded)
-  adds_up_as_sums_of_zero(rival)
-  prove every row in 0..height {
-    range_list(0, width).sum(column => change(rounded, rival, row, column)) == 0
-  } by {
-    prove range_list(0, width).sum(column => change(rounded, rival, row, column))
-      == signed_across(rival, row, width) - signed_across(rounded, row, width)
-  }
-
-  prove every column in 0..width {
-    range_list(0, height).sum(row => change(rounded, rival, row, column)) == 0
-  } by {
-    prove range_list(0, height).sum(row => change(rounded, rival, row, column))
-      == signed_down(rival, column, height) - signed_down(rounded, column, height)
-  }
-
-  prices_cancel(
+  prices_cancel(moves.lines, prices, rounded)
+  prices_cancel(moves.lines, prices, rival)
+  tolls_are_paid(
     height,
     width,
-    line => prices.get(line) else 0,
     moves.unit,
-    (row, column) => change(rounded, rival, row, column),
+    (row, column) => toll(moves.lines, prices, rounded, row, column),
+    (row, column) => toll(moves.lines, prices, rival, row, column),
     (row, column) => loss(exact, rounded, rival, row, column),
   )
   prove range_list(0, height)
@@ -112,102 +106,72 @@ proof fn flip_costs_its_price(move: Int, shift: Int, price: Int, unit: Int) {
   claim price * shift <= unit * ((move + shift).abs() - move.abs())
 }
 
-proof fn prices_cancel(
+// A figure, times the difference between its lines' prices.
+spec fn toll(network: Lines, prices: [Cents], table: Grid, row: Int, column: Int) -> Int {
+  (source, target) = (network.source_of(row, column), network.target_of(row, column))
+  ((prices.get(source) else 0) - (prices.get(target) else 0)) * signed_at(table, row, column)
+}
+
+proof fn prices_cancel(network: Lines, prices: [Cents], table: Grid) {
+  require network.fit(table), network.outline.adds_up(table), table.is_within(1 << 121)
+  claim range_list(0, table.height).sum(
+    row => range_list(0, table.width).sum(column => toll(network, prices, table, row, column))
+  ) == 0
+
+  spec signed = with_totals_negated(table)
+  negating_totals_keeps_sums(network, signed, table)
+  lines.weigh_by_lines_or_figures(
+    network,
+    signed,
+    line => prices.get(line) else 0,
+    _ => 0,
+    (row, column) => toll(network, prices, table, row, column),
+  )
+}
+
+proof fn tolls_are_paid(
   height: Int,
   width: Int,
-  price: fn(Int) -> Int,
   unit: Int,
-  change: fn(Int, Int) -> Int,
+  before: fn(Int, Int) -> Int,
+  after: fn(Int, Int) -> Int,
   loss: fn(Int, Int) -> Int,
 ) {
   spec rows = range_list(0, height)
   spec columns = range_list(0, width)
 
   require unit > 0
-  require every row in 0..height { columns.sum(column => change(row, column)) == 0 }
-  require every column in 0..width { rows.sum(row => change(row, column)) == 0 }
+  require rows.sum(row => columns.sum(column => before(row, column))) == 0
+  require rows.sum(row => columns.sum(column => after(row, column))) == 0
   require every row in 0..height {
     every column in 0..width {
-      (price(row) - price(height + column)) * change(row, column) <= unit * loss(row, column)
+      after(row, column) - before(row, column) <= unit * loss(row, column)
     }
   }
 
   claim rows.sum(row => columns.sum(column => loss(row, column))) >= 0
 
-  prove every row in 0..height { columns.sum(column => price(row) * change(row, column)) == 0 } by {
-    sum_scaled(
-      columns,
-      price(row),
-      column => change(row, column),
-      column => price(row) * change(row, column),
-    )
-  }
-
-  prove every column in 0..width {
-    rows.sum(row => price(height + column) * change(row, column)) == 0
-  } by {
-    sum_scaled(
-      rows,
-      price(height + column),
-      row => change(row, column),
-      row => price(height + column) * change(row, column),
-    )
-  }
-
-  line_sums_cancel(
-    height,
-    width,
-    (row, column) => price(row) * change(row, column),
-    (row, column) => price(height + column) * change(row, column),
-    (row, column) => unit * loss(row, column),
-  )
   prove every row in 0..height {
-    columns.sum(column => unit * loss(row, column))
-      == unit * columns.sum(column => loss(row, column))
+    columns.sum(column => after(row, column)) - columns.sum(column => before(row, column))
+      <= unit * columns.sum(column => loss(row, column))
   } by {
+    sum_le(
+      columns,
+      column => after(row, column) - before(row, column),
+      column => unit * loss(row, column),
+    )
     sum_scaled(columns, unit, column => loss(row, column), column => unit * loss(row, column))
   }
 
+  sum_le(
+    rows,
+    row => columns.sum(column => after(row, column)) - columns.sum(column => before(row, column)),
+    row => unit * columns.sum(column => loss(row, column)),
+  )
   sum_scaled(
     rows,
     unit,
     row => columns.sum(column => loss(row, column)),
-    row => columns.sum(column => unit * loss(row, column)),
+    row => unit * columns.sum(column => loss(row, column)),
   )
-}
-
-proof fn line_sums_cancel(
-  height: Int,
-  width: Int,
-  across: fn(Int, Int) -> Int,
-  down: fn(Int, Int) -> Int,
-  term: fn(Int, Int) -> Int,
-) {
-  spec rows = range_list(0, height)
-  spec columns = range_list(0, width)
-
-  require every row in 0..height { columns.sum(column => across(row, column)) == 0 }
-  require every column in 0..width { rows.sum(row => down(row, column)) == 0 }
-  require every row in 0..height {
-    every column in 0..width { across(row, column) - down(row, column) <= term(row, column) }
-  }
-
-  claim rows.sum(row => columns.sum(column => term(row, column))) >= 0
-
-  sum_by_rows_or_columns(
-    rows,
-    columns,
-    (row, column) => down(row, column),
-    row => columns.sum(column => down(row, column)),
-    column => rows.sum(row => down(row, column)),
-  )
-  prove every row in 0..height {
-    columns.sum(column => term(row, column)) + columns.sum(column => down(row, column)) >= 0
-  } by {
-    sum_le(columns, column => across(row, column), column => term(row, column) + down(row, column))
-  }
-
-  prove rows.sum(
-    row => columns.sum(column => term(row, column)) + columns.sum(column => down(row, column))
-  ) >= 0
 }

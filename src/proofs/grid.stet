@@ -39,32 +39,13 @@ proof fn totals_add_up(gifts: Grid, table: Grid) {
     == range_list(0, width).sum(column => gifts.sum_down(column, height))
 }
 
-proof fn no_term_is_negative(count: Int, term: fn(Int) -> Int) {
+pub proof fn no_term_is_negative(count: Int, term: fn(Int) -> Int) {
   require every at in 0..count { term(at) >= 0 }
   claim range_list(0, count).sum(term) >= 0
   claim every at in 0..count { term(at) <= range_list(0, count).sum(term) }
   decreases count
 
   if count > 0 { no_term_is_negative(count - 1, term) }
-}
-
-// If terms that are never negative sum to at most `slack` more than terms that are never positive,
-// then none of them is farther than that from zero.
-pub proof fn all_are_within(
-  slack: Int,
-  high_count: Int,
-  high: fn(Int) -> Int,
-  low_count: Int,
-  low: fn(Int) -> Int,
-) {
-  require every at in 0..high_count { high(at) >= 0 }
-  require every at in 0..low_count { low(at) <= 0 }
-  require range_list(0, high_count).sum(high) <= range_list(0, low_count).sum(low) + slack
-  claim every at in 0..high_count { high(at) <= slack }
-  claim every at in 0..low_count { low(at) >= -slack }
-
-  no_term_is_negative(high_count, high)
-  no_term_is_negative(low_count, at => -low(at))
 }
 
 // A sum overflows if any of its running totals does.

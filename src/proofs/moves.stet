@@ -13,41 +13,51 @@ proof fn sum_of_multiples(count: Int, term: fn(Int) -> Int, unit: Int) {
   if count > 0 { sum_of_multiples(count - 1, term, unit) }
 }
 
-// A line's exact figures sum to zero, so its moves have the same sum as its rounded figures.
-proof fn surpluses_are_multiples(surpluses: [Cents], moves: Grid, exact: Grid, unit: Int) {
-  require unit > 0, exact.lines_sum_to_zero()
-  require are_to_neighbors(moves, exact, unit), are_surpluses(surpluses, moves)
-  claim every surplus in surpluses { surplus % unit == 0 }
+// A line's exact figures add up, so its moves have the same surplus as its rounded figures.
+proof fn surpluses_are_multiples(network: Lines, moves: Grid, exact: Grid, unit: Unit) {
+  require network.add_up(exact), exact.has_room(), are_to_neighbors(moves, exact, unit)
+  claim every line in 0..network.count() { network.surplus(moves, line) % unit == 0 } by {
+    spec rounded = exact.plus(moves)
+    lines.surpluses_add(network, exact, moves, rounded)
+    prove every row in 0..exact.height {
+      network.surplus_across(rounded, line, row, exact.width) % unit == 0
+    } by {
+      prove every column in 0..exact.width {
+        network.share(line, row, column, rounded.at(row, column)) % unit == 0
+      } by {
+        multiples_add(0, rounded.at(row, column), unit)
+      }
 
-  prove every row in 0..moves.height { surpluses[row] % unit == 0 } by {
-    sum_of_multiples(moves.width, column => exact.at(row, column) + moves.at(row, column), unit)
-    prove range_list(0, moves.width).sum(column => exact.at(row, column) + moves.at(row, column))
-      == surpluses[row]
-  }
+      sum_of_multiples(
+        exact.width,
+        column => network.share(line, row, column, rounded.at(row, column)),
+        unit,
+      )
+    }
 
-  prove every line in moves.height..surpluses.size { surpluses[line] % unit == 0 } by {
-    spec column = line - moves.height
-    sum_of_multiples(moves.height, row => exact.at(row, column) + moves.at(row, column), unit)
-    prove range_list(0, moves.height).sum(row => exact.at(row, column) + moves.at(row, column))
-      == -surpluses[line]
-    multiples_add(0, -surpluses[line], unit)
+    sum_of_multiples(
+      exact.height,
+      row => network.surplus_across(rounded, line, row, exact.width),
+      unit,
+    )
   }
 }
 
-// A surplus is the sum of a line's moves, and each of those has 64 bits.
-proof fn surplus_is_bounded(moves: Moves, line: Int) {
-  require 0 <= line < moves.surpluses.size
-  claim -(1 << 120) <= moves.surpluses[line] <= 1 << 120
+// The pinned lines are those of the last figure, and of no other.
+pub proof fn grand_total_is_pinned(moves: Moves, row: Int, column: Int) {
+  spec source = moves.lines.source_of(row, column)
+  spec target = moves.lines.target_of(row, column)
+  spec is_last = row == moves.grid.height - 1 and column == moves.grid.width - 1
 
-  spec height = moves.grid.height
-  if line < height {
-    sum_bounds(
-      range_list(0, moves.grid.width),
-      column => moves.grid.at(line, column),
-      -(1 << 63),
-      1 << 63,
-    )
-  } else {
-    sum_bounds(range_list(0, height), row => moves.grid.at(row, line - height), -(1 << 63), 1 << 63)
-  }
+  require moves.lines.has(row, column)
+
+  claim 0 <= source < target < moves.surpluses.size
+  claim moves.is_pinned(source, target) == is_last, moves.is_pinned(target, source) == is_last
+
+  lines.ends_are_its_own(moves.lines, row, column)
+  lines.ends_are_its_own(moves.lines, moves.grid.height - 1, moves.grid.width - 1)
+  prove moves.lines.source_of(moves.grid.height - 1, moves.grid.width - 1)
+    == moves.lines.outline.class_count()
+  prove moves.lines.target_of(moves.grid.height - 1, moves.grid.width - 1)
+    == moves.lines.count() - 1
 }

@@ -17,54 +17,57 @@ spec fn has_totals_negated(signed: Grid, table: Grid) -> Bool {
   }
 }
 
-spec fn signed_across(table: Grid, row: Int, count: Int) -> Int {
-  range_list(0, count).sum(column => signed_at(table, row, column))
-}
-
-spec fn signed_down(table: Grid, column: Int, count: Int) -> Int {
-  range_list(0, count).sum(row => signed_at(table, row, column))
-}
-
-proof fn adds_up_as_sums_of_zero(table: Grid) {
-  require table.height > 0, table.width > 0
-  claim table.adds_up()
-    == ((every row in 0..table.height { signed_across(table, row, table.width) == 0 })
-      and (every column in 0..table.width { signed_down(table, column, table.height) == 0 }))
-
+proof fn negating_totals_keeps_sums(network: Lines, signed: Grid, table: Grid) {
+  spec classes = network.outline.class_count()
   spec last_row = table.height - 1
   spec last_column = table.width - 1
+
+  require has_totals_negated(signed, table), network.fit(table)
+
+  claim network.outline.adds_up(table) == network.add_up(signed)
+
+  lines.lines_keep_the_sums(network, signed)
   prove every row in 0..table.height {
-    (signed_across(table, row, table.width) == 0)
+    (signed.sum_across(row, table.width) == 0)
       == (table.sum_across(row, last_column) == table.at(row, last_column))
   } by {
-    spec entries = signed_across(table, row, last_column)
-    prove signed_across(table, row, table.width) == entries + signed_at(table, row, last_column)
+    spec entries = signed.sum_across(row, last_column)
+    prove signed.sum_across(row, table.width) == entries + signed.at(row, last_column)
     prove if row < last_row { entries == table.sum_across(row, last_column) }
     prove if row == last_row { entries == -table.sum_across(row, last_column) }
   }
 
-  prove every column in 0..table.width {
-    (signed_down(table, column, table.height) == 0)
-      == (table.sum_down(column, last_row) == table.at(last_row, column))
+  prove every subtotal in 0..network.outline.subtotal_count {
+    every column in 0..table.width {
+      (network.outline.group_sum(signed, subtotal, column, classes)
+          == signed.at(classes + subtotal, column))
+        == (network.outline.group_sum(table, subtotal, column, classes)
+          == table.at(classes + subtotal, column))
+    }
   } by {
-    spec entries = signed_down(table, column, last_row)
-    prove signed_down(table, column, table.height) == entries + signed_at(table, last_row, column)
-    prove if column < last_column { entries == table.sum_down(column, last_row) }
-    prove if column == last_column { entries == -table.sum_down(column, last_row) }
-  }
-}
+    spec entries = network.outline.group_sum(signed, subtotal, column, classes)
+    prove if column < last_column {
+      entries == network.outline.group_sum(table, subtotal, column, classes)
+    }
 
-proof fn negating_totals_keeps_sums(signed: Grid, table: Grid) {
-  require has_totals_negated(signed, table)
-  claim if table.height > 0 and table.width > 0 { table.adds_up() == signed.lines_sum_to_zero() }
-
-  prove every row in 0..table.height {
-    signed.sum_across(row, table.width) == signed_across(table, row, table.width)
+    prove if column == last_column {
+      entries == -network.outline.group_sum(table, subtotal, column, classes)
+    } by {
+      sum_scaled(
+        range_list(0, classes),
+        -1,
+        class => network.outline.counted(subtotal, class, table.at(class, column)),
+        class => network.outline.counted(subtotal, class, signed.at(class, column)),
+      )
+    }
   }
 
   prove every column in 0..table.width {
-    signed.sum_down(column, table.height) == signed_down(table, column, table.height)
+    (signed.sum_down(column, classes) + signed.at(last_row, column) == 0)
+      == (table.sum_down(column, classes) == table.at(last_row, column))
+  } by {
+    spec entries = signed.sum_down(column, classes)
+    prove if column < last_column { entries == table.sum_down(column, classes) }
+    prove if column == last_column { entries == -table.sum_down(column, classes) }
   }
-
-  if table.height > 0 and table.width > 0 { adds_up_as_sums_of_zero(table) }
 }

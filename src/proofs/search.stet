@@ -121,7 +121,6 @@ pub spec fn Search.has_settled_no_shortfall(self, moves: Moves) -> Bool {
 proof fn closed_set_has_no_surplus(moves: Moves, is_inside: [Bool]) {
   spec height = moves.grid.height
   spec width = moves.grid.width
-  spec rows = range_list(0, height)
   spec columns = range_list(0, width)
   spec slack = moves.unit - 1
 
@@ -142,69 +141,64 @@ proof fn closed_set_has_no_surplus(moves: Moves, is_inside: [Bool]) {
 
   prove every row in 0..height {
     every column in 0..width {
-      counted(is_inside, row, moves.grid.at(row, column))
-        <= counted(is_inside, height + column, moves.grid.at(row, column))
-          + if_last(column, width, if_last(row, height, slack))
+      leaving(moves, is_inside, row, column) <= if_last(column, width, if_last(row, height, slack))
     }
   } by {
+    spec source = moves.lines.source_of(row, column)
+    spec target = moves.lines.target_of(row, column)
     spec is_pinned = row == height - 1 and column == width - 1
-    prove moves.can_flip(row, height + column) == (moves.grid.at(row, column) > 0 and not is_pinned)
-    prove moves.can_flip(height + column, row) == (moves.grid.at(row, column) < 0 and not is_pinned)
+    lines.flow_of_figure(moves.lines, moves.grid, row, column)
+    grand_total_is_pinned(moves, row, column)
+    prove moves.can_flip(source, target) == (moves.grid.at(row, column) > 0 and not is_pinned)
+    prove moves.can_flip(target, source) == (moves.grid.at(row, column) < 0 and not is_pinned)
   }
 
   prove every row in 0..height {
-    counted(is_inside, row, moves.grid.sum_across(row, width))
-      <= columns.sum(column => counted(is_inside, height + column, moves.grid.at(row, column)))
-        + if_last(row, height, slack)
+    columns.sum(column => leaving(moves, is_inside, row, column)) <= if_last(row, height, slack)
   } by {
-    prove counted(is_inside, row, moves.grid.sum_across(row, width))
-      == columns.sum(column => counted(is_inside, row, moves.grid.at(row, column)))
-
-    sum_le_with_slack(
+    sum_within_slack(
       width,
       if_last(row, height, slack),
-      column => counted(is_inside, row, moves.grid.at(row, column)),
-      column => counted(is_inside, height + column, moves.grid.at(row, column)),
+      column => leaving(moves, is_inside, row, column),
     )
   }
 
-  // Summed by columns, the right-hand sides above are the flows into the set's columns.
-  prove every column in 0..width {
-    counted(is_inside, height + column, moves.grid.sum_down(column, height))
-      == rows.sum(row => counted(is_inside, height + column, moves.grid.at(row, column)))
+  sum_within_slack(
+    height,
+    slack,
+    row => columns.sum(column => leaving(moves, is_inside, row, column)),
+  )
+  lines.weigh_by_lines_or_figures(
+    moves.lines,
+    moves.grid,
+    line => counted(is_inside, line, 1),
+    line => counted(is_inside, line, moves.lines.surplus(moves.grid, line)),
+    (row, column) => leaving(moves, is_inside, row, column),
+  )
+  grid.no_term_is_negative(
+    is_inside.size,
+    line => counted(is_inside, line, moves.lines.surplus(moves.grid, line)),
+  )
+  prove every line in 0..is_inside.size {
+    counted(is_inside, line, moves.lines.surplus(moves.grid, line)) <= slack
   }
+}
 
-  sum_by_rows_or_columns(
-    rows,
-    columns,
-    (row, column) => counted(is_inside, height + column, moves.grid.at(row, column)),
-    row => columns.sum(column => counted(is_inside, height + column, moves.grid.at(row, column))),
-    column => counted(is_inside, height + column, moves.grid.sum_down(column, height)),
-  )
-  sum_le_with_slack(
-    height,
-    slack,
-    row => counted(is_inside, row, moves.grid.sum_across(row, width)),
-    row => columns.sum(column => counted(is_inside, height + column, moves.grid.at(row, column))),
-  )
-  grid.all_are_within(
-    slack,
-    height,
-    row => counted(is_inside, row, moves.grid.sum_across(row, width)),
-    width,
-    column => counted(is_inside, height + column, moves.grid.sum_down(column, height)),
-  )
+// How much of a figure's move flows out of the set.
+spec fn leaving(moves: Moves, is_inside: [Bool], row: Int, column: Int) -> Int {
+  counted(is_inside, moves.lines.source_of(row, column), moves.grid.at(row, column))
+    - counted(is_inside, moves.lines.target_of(row, column), moves.grid.at(row, column))
 }
 
 spec fn if_last(at: Int, count: Int, amount: Int) -> Int {
   if at == count - 1 { amount } else { 0 }
 }
 
-proof fn sum_le_with_slack(count: Int, slack: Int, low: fn(Int) -> Int, high: fn(Int) -> Int) {
-  require slack >= 0, every at in 0..count { low(at) <= high(at) + if_last(at, count, slack) }
-  claim range_list(0, count).sum(low) <= range_list(0, count).sum(high) + slack
+proof fn sum_within_slack(count: Int, slack: Int, term: fn(Int) -> Int) {
+  require slack >= 0, every at in 0..count { term(at) <= if_last(at, count, slack) }
+  claim range_list(0, count).sum(term) <= slack
 
-  if count > 0 { sum_le(range_list(0, count - 1), low, high) }
+  if count > 0 { sum_le(range_list(0, count - 1), term, _ => 0) }
 }
 
 spec fn counted(is_inside: [Bool], line: Int, amount: Int) -> Int {
