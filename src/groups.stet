@@ -57,6 +57,8 @@ pub fn Groups.by(keys: [Text]) -> Groups {
   claim result.are_by(keys)
 
   firsts = first_appearances(keys)
+
+  // From here on, a group's first class can stand for its key.
   prove every a in 0..keys.size {
     every b in 0..keys.size { (firsts[a] == firsts[b]) == (keys[a] == keys[b]) }
   }
@@ -64,7 +66,6 @@ pub fn Groups.by(keys: [Text]) -> Groups {
   // A group gets its subtotal when its second class turns up.
   var subtotaled = List<Int>(), subtotal_by_first = List.filled<Int?>(keys.size, none)
   for class, first in firsts {
-    invariant subtotal_by_first.size == keys.size, subtotaled.size <= class
     invariant outline.are_below(subtotal_by_first, subtotaled.size)
 
     // The two lists are each other's inverse.
@@ -99,7 +100,6 @@ fn first_appearances(keys: [Text]) -> List<Int> {
 
   var firsts = List<Int>(), first_by_key = Map<Text, Int>()
   for class, key in keys {
-    invariant are_firsts(firsts, keys[..class])
     invariant every earlier in 0..class { first_by_key.get(keys[earlier]) == firsts[earlier] }
     invariant every known, first in first_by_key { 0 <= first < class and keys[first] == known }
 
@@ -131,5 +131,16 @@ pub fn Groups.row_order(self) -> List<Int> {
   claim if @are_separate() { result == range_list(0, @outline.class_count() + 1) }
 
   places = List.filled_by(@outline.total_row(), row => (@firsts[row], row))
-  places.sorted().map(((_, row)) => row) + [@outline.total_row()]
+  spec unsorted = places
+  sorted = places.sorted()
+  rows = sorted.map(((_, row)) => row)
+
+  // Sorting keeps each row with its group's first class, and loses and repeats none.
+  prove every at, row in rows { 0 <= row < unsorted.size and sorted[at] == unsorted[row] }
+  prove is_permutation(rows, range_list(0, unsorted.size)) by {
+    permutation_map(sorted, unsorted, ((_, row)) => row)
+    prove unsorted.map(((_, row)) => row) == range_list(0, unsorted.size)
+  }
+
+  rows + [@outline.total_row()]
 }

@@ -147,7 +147,6 @@ fn Lines.down_to(self, subtotal: Int, column: Int) -> Int {
   proved require 0 <= subtotal <= @outline.subtotal_count, 0 <= column <= @width
   claim never panics
 
-  prove 0 <= subtotal * @width <= (@outline.total_row() + 1) * @width
   @outline.class_count() + 1 + subtotal * @width + column
 }
 
@@ -200,7 +199,6 @@ pub fn Lines.outflows(self, flows: Grid) -> List<List<Flow>> {
       invariant @are_some_outflows(outflows, flows), @has_listed(outflows, flows, row, column)
 
       proof flow_of_figure(self, flows, row, column)
-      proof ends_are_its_own(self, row, column)
       spec before = outflows
       (source, target) = (@source(row, column), @target(row, column))
       amount = flows.rows[row][column]
@@ -211,9 +209,6 @@ pub fn Lines.outflows(self, flows: Grid) -> List<List<Flow>> {
           if leads_to(before[from], to) { leads_to(outflows[from], to) }
         }
       }
-
-      prove if amount > 0 { leads_to(outflows[source], target) }
-      prove if amount < 0 { leads_to(outflows[target], source) }
     }
   }
 

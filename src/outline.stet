@@ -117,7 +117,6 @@ fn Outline.subtotals_in(self, table: Grid, column: Int) -> List<Cents> {
         sum == @group_sum(table, subtotal, column, class) and -class * limit <= sum <= class * limit
       }
 
-    prove (class + 1) * limit <= @class_count() * limit
     if item is some(subtotal) { sums[subtotal] += table.rows[class][column] }
   }
 

@@ -68,9 +68,6 @@ pub fn Report.of(sheet: Sheet, unit: Unit) -> Report {
   figures = Figures.of(sheet.gifts, sheet.groups.outline, unit)
   order = sheet.groups.row_order()
   prove every row in order { 0 <= row < figures.rounded.height }
-  prove every row in figures.rounded.rows {
-    every amount in row { amount % unit == 0 }
-  }
 
   published = Section {
     title: "Gifts in dollars, rounded to multiples of ${money.in_unit(unit, unit)}",

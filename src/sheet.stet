@@ -177,6 +177,7 @@ pub fn read(text: Str, group_by: Str? = none) -> Sheet {
       is_class(ungrouped(rows[at + 1], group_column), class, amounts[at])
     }
 
+    // So is each group's name.
     invariant group_names.size == if group_column is none { 0 } else { classes.size }
     invariant every at, group in group_names { has_cell(rows[at + 1], group_column, group) }
     invariant every gifts in amounts {

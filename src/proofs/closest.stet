@@ -160,7 +160,6 @@ proof fn tolls_are_paid(
       column => after(row, column) - before(row, column),
       column => unit * loss(row, column),
     )
-    sum_scaled(columns, unit, column => loss(row, column), column => unit * loss(row, column))
   }
 
   sum_le(

@@ -1,25 +1,11 @@
 part of lines
 
-proof fn place_is_found(lines: Lines, subtotal: Int, column: Int) {
-  require 0 <= subtotal <= lines.outline.subtotal_count, 0 <= column < lines.width
-  claim (subtotal * lines.width + column) / lines.width == subtotal
-  claim (subtotal * lines.width + column) % lines.width == column
-  claim 0 <= subtotal * lines.width <= lines.outline.subtotal_count * lines.width
-}
-
 // A figure has two lines, which no other figure shares.
 pub proof fn ends_are_its_own(lines: Lines, row: Int, column: Int) {
   require lines.has(row, column)
   claim 0 <= lines.source_of(row, column) < lines.target_of(row, column) < lines.count()
   claim lines.row_at(lines.source_of(row, column)) == row
   claim lines.column_at(lines.target_of(row, column)) == column
-
-  spec classes = lines.outline.class_count()
-  place_is_found(lines, lines.counter_of(row), column)
-  if classes <= row < lines.outline.total_row() {
-    place_is_found(lines, row - classes, column)
-    prove (row - classes + 1) * lines.width <= lines.outline.subtotal_count * lines.width
-  }
 }
 
 // No other figure's flow changes with it.
@@ -43,13 +29,6 @@ pub proof fn flow_after_change(lines: Lines, before: Grid, after: Grid, row: Int
   }
 
   ends_are_its_own(lines, row, column)
-  prove every from in 0..lines.count() {
-    every to in 0..lines.count() {
-      if lines.joins(from, to) { from < to }
-    }
-  } by {
-    ends_are_its_own(lines, lines.row_at(from), lines.column_at(to))
-  }
 }
 
 pub proof fn flow_of_figure(lines: Lines, flows: Grid, row: Int, column: Int) {
@@ -63,22 +42,11 @@ pub proof fn flow_of_figure(lines: Lines, flows: Grid, row: Int, column: Int) {
   claim lines.flow(flows, target, source) == -flows.at(row, column)
 
   ends_are_its_own(lines, row, column)
-  if lines.joins(target, source) {
-    ends_are_its_own(lines, lines.row_at(target), lines.column_at(source))
-  }
 }
 
 pub proof fn figure_of_flow(lines: Lines, flows: Grid, from: Int, to: Int) {
   require lines.flow(flows, from, to) != 0
   claim lines.joins(min(from, to), max(from, to))
-
-  if lines.joins(from, to) {
-    ends_are_its_own(lines, lines.row_at(from), lines.column_at(to))
-  }
-
-  if lines.joins(to, from) {
-    ends_are_its_own(lines, lines.row_at(to), lines.column_at(from))
-  }
 }
 
 // The figures before this one have their flows in the lists.
@@ -115,12 +83,6 @@ pub proof fn surplus_after_change(lines: Lines, before: Grid, after: Grid, row: 
       c => lines.share(line, row, c, after.at(row, c)),
       c => lines.share(line, row, c, before.at(row, c)),
     )
-    prove every r in 0..lines.height() {
-      if r != row {
-        lines.surplus_across(after, line, r, lines.width)
-          == lines.surplus_across(before, line, r, lines.width)
-      }
-    }
 
     sum_differs_at(
       range_list(0, lines.height()),

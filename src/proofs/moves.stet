@@ -1,10 +1,5 @@
 part of moves
 
-proof fn multiples_add(a: Int, b: Int, unit: Int) {
-  require unit > 0, a % unit == 0, b % unit == 0
-  claim (a + b) % unit == 0, (a - b) % unit == 0
-}
-
 proof fn sum_of_multiples(count: Int, term: fn(Int) -> Int, unit: Int) {
   require unit > 0, every at in 0..count { term(at) % unit == 0 }
   claim range_list(0, count).sum(term) % unit == 0
@@ -22,12 +17,6 @@ proof fn surpluses_are_multiples(network: Lines, moves: Grid, exact: Grid, unit:
     prove every row in 0..exact.height {
       network.surplus_across(rounded, line, row, exact.width) % unit == 0
     } by {
-      prove every column in 0..exact.width {
-        network.share(line, row, column, rounded.at(row, column)) % unit == 0
-      } by {
-        multiples_add(0, rounded.at(row, column), unit)
-      }
-
       sum_of_multiples(
         exact.width,
         column => network.share(line, row, column, rounded.at(row, column)),
@@ -53,11 +42,4 @@ pub proof fn grand_total_is_pinned(moves: Moves, row: Int, column: Int) {
 
   claim 0 <= source < target < moves.surpluses.size
   claim moves.is_pinned(source, target) == is_last, moves.is_pinned(target, source) == is_last
-
-  lines.ends_are_its_own(moves.lines, row, column)
-  lines.ends_are_its_own(moves.lines, moves.grid.height - 1, moves.grid.width - 1)
-  prove moves.lines.source_of(moves.grid.height - 1, moves.grid.width - 1)
-    == moves.lines.outline.class_count()
-  prove moves.lines.target_of(moves.grid.height - 1, moves.grid.width - 1)
-    == moves.lines.count() - 1
 }

@@ -8,11 +8,6 @@ pub proof fn groups_add_across(outline: Outline, table: Grid, subtotal: Int, cou
     == range_list(0, classes)
       .sum(class => outline.counted(subtotal, class, table.sum_across(class, count)))
 
-  prove every class in 0..classes {
-    outline.counted(subtotal, class, table.sum_across(class, count)) == range_list(0, count)
-      .sum(column => outline.counted(subtotal, class, table.at(class, column)))
-  }
-
   sum_by_rows_or_columns(
     range_list(0, classes),
     range_list(0, count),
@@ -61,11 +56,6 @@ proof fn subtotals_add_up(outline: Outline, plain: Grid, table: Grid) {
       groups_add_across(outline, plain, subtotal, width - 1)
       prove table.sum_across(row, width - 1) == range_list(0, width - 1)
         .sum(column => outline.group_sum(plain, subtotal, column, classes))
-      sum_same(
-        range_list(0, classes),
-        class => outline.counted(subtotal, class, plain.sum_across(class, width - 1)),
-        class => outline.counted(subtotal, class, plain.at(class, width - 1)),
-      )
     }
   }
 

@@ -197,8 +197,6 @@ spec fn if_last(at: Int, count: Int, amount: Int) -> Int {
 proof fn sum_within_slack(count: Int, slack: Int, term: fn(Int) -> Int) {
   require slack >= 0, every at in 0..count { term(at) <= if_last(at, count, slack) }
   claim range_list(0, count).sum(term) <= slack
-
-  if count > 0 { sum_le(range_list(0, count - 1), term, _ => 0) }
 }
 
 spec fn counted(is_inside: [Bool], line: Int, amount: Int) -> Int {

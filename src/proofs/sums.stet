@@ -50,9 +50,7 @@ proof fn sums_from_lines(lines: Lines, flows: Grid) {
     surplus_of_column(lines, flows, column)
   }
 
-  prove every class in 0..classes { flows.sum_across(class, lines.width) == 0 } by {
-    surplus_of_row(lines, flows, class)
-  }
+  prove every class in 0..classes { flows.sum_across(class, lines.width) == 0 }
 
   surplus_of_row(lines, flows, classes)
 
@@ -62,16 +60,6 @@ proof fn sums_from_lines(lines: Lines, flows: Grid) {
   } by {
     spec subtotal = row - classes
     outline.groups_add_across(lines.outline, flows, subtotal, lines.width)
-    sum_same(
-      range_list(0, lines.width),
-      column => flows.at(row, column),
-      column => lines.outline.group_sum(flows, subtotal, column, classes),
-    )
-    sum_of_one_term(
-      classes,
-      -1,
-      class => lines.outline.counted(subtotal, class, flows.sum_across(class, lines.width)),
-    )
   }
 }
 
@@ -86,7 +74,6 @@ proof fn lines_from_sums(lines: Lines, flows: Grid) {
     } else {
       spec subtotal = (line - classes - 1) / lines.width
       spec column = (line - classes - 1) % lines.width
-      line_runs_down(lines, line)
       if subtotal < lines.outline.subtotal_count {
         surplus_of_group(lines, flows, subtotal, column)
       } else {
@@ -94,16 +81,6 @@ proof fn lines_from_sums(lines: Lines, flows: Grid) {
       }
     }
   }
-}
-
-proof fn line_runs_down(lines: Lines, line: Int) {
-  spec place = line - lines.outline.class_count() - 1
-
-  require place >= 0, line < lines.count()
-
-  claim 0 <= place / lines.width <= lines.outline.subtotal_count,
-    0 <= place % lines.width < lines.width
-  claim line == lines.line_down(place / lines.width, place % lines.width)
 }
 
 proof fn surplus_of_row(lines: Lines, flows: Grid, line: Int) {
@@ -120,9 +97,6 @@ proof fn surplus_of_row(lines: Lines, flows: Grid, line: Int) {
     prove every column in 0..lines.width {
       lines.share(line, row, column, flows.at(row, column))
         == if row == own_row { flows.at(row, column) } else { 0 }
-    } by {
-      place_is_found(lines, lines.counter_of(row), column)
-      ends_are_its_own(lines, row, column)
     }
   }
 
@@ -153,7 +127,6 @@ proof fn surplus_down(lines: Lines, flows: Grid, subtotal: Int, column: Int) {
     == flows.at(own_row, column)
       - range_list(0, lines.height()).sum(row => lines.inflow(flows, subtotal, row, column))
 
-  place_is_found(lines, subtotal, column)
   prove every row in 0..lines.height() {
     lines.surplus_across(flows, line, row, lines.width)
       == (if row == own_row { flows.at(row, column) } else { 0 })
@@ -163,11 +136,6 @@ proof fn surplus_down(lines: Lines, flows: Grid, subtotal: Int, column: Int) {
       (lines.source_of(row, other) == line) == (row == own_row and other == column)
         and (lines.target_of(row, other) == line)
           == (lines.counter_of(row) == subtotal and other == column)
-    } by {
-      place_is_found(lines, lines.counter_of(row), other)
-      if row >= lines.outline.class_count() {
-        place_is_found(lines, row - lines.outline.class_count(), other)
-      }
     }
 
     sum_of_one_term(
