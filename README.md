@@ -2,7 +2,8 @@
 
 Rounds a table of gifts by class and fund for publication, so that every row, column and total still
 adds up, and the grand total is on its nearest multiple. Exactly halfway goes away from zero. Of all
-the ways to do that, it picks one that moves the figures least in all.
+the ways to do that, it picks one that moves the figures least in all. It can also
+print subtotals for groups of classes, which are rounded together with the rest.
 
 ## Running it
 
@@ -51,49 +52,90 @@ class has no digit, such as "Friends", that isn't noticed, and its gifts become 
 It exits with 1 for a mistake in the table, 2 for a bad option or a file that can't be read, and 3
 if the output can't be written. If its output's reader goes away, as `head` does, it exits with 141.
 
-A table of 100 classes by 100 funds takes 10 to 20 ms, and one of 1,000 by 1,000 about 8 seconds.
+A table of 100 classes by 100 funds takes 10 to 20 ms, and one of 1,000 by 1,000 about 4 seconds.
 The time can grow with the square of the number of gifts: a column of 12,000 small gifts takes about
-2 seconds, and a table of 100 by 1,000 that was made to be hard took 12.
+2 seconds, and a large table that's made to be hard can take far longer than others of its size.
+
+## Subtotals
+
+`--group-by HEADING` names the column that holds each class's group. This is examples/decades.csv:
+
+    Decade,Class,Scholarships,Library
+    1970s,1975,12990,12670
+    1980s,1980,3000,1950
+    1970s,1976,3910,2020
+
+With `--unit 1000 --group-by Decade`, its first table is:
+
+    Class        Scholarships  Library   Total
+    1975               13,000   13,000  26,000
+    1976                4,000    2,000   6,000
+    1970s total        17,000   15,000  32,000
+    1980                3,000    2,000   5,000
+    Total              20,000   17,000  37,000
+
+The column may be anywhere, and isn't printed. With it taken out, the rest is read and checked as
+above. Groups come in the order in which they first appear, and each one's classes are gathered in
+the file's order. Its subtotal follows them, under the group's name as first spelled, unless it has
+just one class. The table of moves has the same rows, and the summary counts the subtotals too.
+
+The heading and the groups' names are compared without their case or spacing. Just one column has to
+have the heading, and every class needs a group, so a blank doesn't mean "as above". A group is
+refused if its name would be refused as a class's for being a total. A blank HEADING is a bad
+option.
+
+A table of 150 classes in 15 groups by 30 funds takes about 10 ms. Many groups make a large table
+slower: one of 1,000 by 1,000 takes about 7 seconds in 10 groups, and 45 in 100.
 
 ## How it works
 
-Each figure starts on its nearest multiple, and the grand total stays there. While a row or column
-doesn't add up, the program finds the cheapest chain of other figures to round the other way, which
-is a minimum-cost flow. The rules are at the top of src/rounding.stet, the method is in
-src/balance.stet, and the lemmas are in src/proofs/.
+Each figure starts on its nearest multiple, and the grand total stays there. While a row, a column
+or a subtotal doesn't add up, the program finds the cheapest chain of other figures to round the
+other way, which is a minimum-cost flow. The rules are at the top of src/rounding.stet, the network
+is in src/lines.stet, the method is in src/balance.stet, and the lemmas are in src/proofs/.
 
 ## What's proved
 
-These hold for every table and every unit.
+These hold for every table and every unit, with groups or without.
 
 **Reading**
 - An amount is read as exactly the cents that it spells. It's refused if, and only if, it's
   malformed, has more than two decimal places, or doesn't fit in 64 bits of cents. `cents_in` in
   src/money.stet defines the spellings.
 - A table that's accepted has the file's own names and gifts, each in its place. Only blank rows are
-  left out, and a blank cell is zero.
+  left out, and a blank cell is zero. A class's group is its own cell under the given heading.
 - A table is refused if its first cell has a digit, and the rest of that row is amounts or blanks.
-- It's also refused if one of the four words for totals is among the words of a class's name, or of
-  a fund's whose last word isn't "Fund". Finding the words in a name is only tested.
+  The column of groups doesn't count.
+- It's also refused if one of the four words for totals is among the words of a class's or a group's
+  name, or of a fund's whose last word isn't "Fund". Finding the words in a name is only tested.
+
+**Grouping**
+- Each group of two or more classes has one subtotal, which counts all of its classes and no others.
+  A class that's alone has none. Telling whether two names are the same is only tested.
+- Each class and each subtotal has just one row. Groups are in the order of their first classes,
+  each with its classes in the file's order and then its subtotal, and the Total row is last.
+- Without `--group-by`, there are no subtotals, and the classes stay in the file's order.
 
 **Rounding**
-- The exact totals are the sums of those gifts.
-- Each rounded row and column adds up to its rounded total, and both sets of totals add up to the
-  grand total.
-- Every figure, totals included, lands on the multiple just above or just below its true value. One
-  that's on a multiple stays put, and a gift never becomes a loss.
+- The exact subtotals and totals are the sums of those gifts.
+- Each rounded row adds up across, including the subtotals and the Total row. Each subtotal is the
+  sum of its own classes' rounded figures, and the Total row is the sum of every class's, once each.
+- Every figure, subtotals and totals included, lands on the multiple just above or just below its
+  true value. One that's on a multiple stays put, and a gift never becomes a loss.
 - The grand total is on its nearest multiple, and exactly halfway goes away from zero.
-- No other table that keeps those rules moves the figures less in all, counting entries and totals
-  alike.
-- The figures depend only on the amounts, their order and the unit, so the names play no part.
+- No other table that keeps those rules moves the figures less in all, counting entries, subtotals
+  and totals alike.
+- The figures depend only on the amounts, their order, the unit and which classes are grouped
+  together, so the names play no other part.
 
 **Reporting**
 - Each move is the rounded figure less the true one. The summary gives the sum of the moves' sizes,
   and the largest of them.
 - Each cell of the two tables spells its figure or its move to the cent, and is in the row and the
-  column of its own class and fund. Putting a wrapped name on one line is only tested.
+  column of its own class or subtotal, and fund. A subtotal is labeled with its own group's name, as
+  first spelled. Putting a wrapped name on one line is only tested.
 - Given its options, the command exits with 0 just when it has printed that report and nothing else,
-  so the same table and unit print the same report. Nothing goes to standard output unless the table
+  so the same table and options print the same report. Nothing goes to standard output unless the table
   was accepted, and after that only a failed write can stop the report.
 
 **Finishing**
@@ -108,13 +150,16 @@ separately, and that memory and time don't run out. They assume nothing about th
 - That a valid table is accepted, and which mistake is reported.
 - Finding the words in a name, past its case, punctuation and invisible characters. That a name is
   refused if it's missing, repeated, or another name for totals, such as "Sum".
+- Telling whether two headings or two groups' names are the same, and refusing a table that has the
+  heading twice.
 - Dropping the spaces around a quoted cell. The proof of reading starts from the text after that.
 - Putting a wrapped name on one line. A name with no line break is proved to be left as it is.
 - Turning the report's titles, cells and summary into lines of aligned text, in `Report.text`.
 - How a figure is styled: that it has commas, and when it has cents. Its value is proved.
-- How long it takes, for tables from one column to one row.
+- How long it takes, for tables from one column to one row, and from one group to many.
 - Which of several equally close roundings is chosen. The tests record the choice for some tables.
 - Parsing the options, opening the file, the messages, and which exit code a failure gets.
 
 The tests also follow drawn tables from their CSV to the printed report. They compare the rounding
-with trying every possibility on small tables, and with a library's flow solver on larger ones.
+with trying every possibility on small tables, and with a library's flow solver on larger ones that
+have no groups.
