@@ -135,8 +135,8 @@ These hold for every table and every unit, with groups or without.
   column of its own class or subtotal, and fund. A subtotal is labeled with its own group's name, as
   first spelled. Putting a wrapped name on one line is only tested.
 - Given its options, the command exits with 0 just when it has printed that report and nothing else,
-  so the same table and options print the same report. Nothing goes to standard output unless the table
-  was accepted, and after that only a failed write can stop the report.
+  so the same table and options print the same report. Nothing goes to standard output unless the
+  table was accepted, and after that only a failed write can stop the report.
 
 **Finishing**
 - Reading the table's text, rounding it and laying out the report always finish, and never overflow
