@@ -1,7 +1,10 @@
 # Notes
 
 ## Open questions
-None.
+- What should `--in-thousands` do with a figure that isn't a whole number of thousands, such as
+  $12,500 under `--unit 500`? The ticket asks for whole numbers, but 12 or 13 would break rules 1, 2
+  and 5, and a refusal would leave a valid table without its rounding. So for now it's printed
+  exactly, as `12.5`. This can't happen if the unit is a multiple of $1,000.
 
 ## What must always hold
 1. Every printed row and column adds up to its printed total, and the totals add up to the grand
@@ -23,6 +26,9 @@ None.
 8. A table prints no figures if its first row could be a class: the first cell has a digit (0 to 9),
    and each other cell is blank or would be accepted as a gift. The column of groups is taken out
    first.
+9. `--in-thousands` never changes which way a figure is rounded, and the first table's title always
+   says whether its figures are in dollars or in thousands. The moves and the summary are always in
+   dollars and cents.
 
 ## Other rules
 - Among equally close roundings, the choice depends only on the amounts, the unit, the order of the
@@ -50,7 +56,11 @@ None.
 - An amount that may mean something else is refused: `12,50`, `60.000`, `1.23E+11` or `(40)`.
 - A comma outside quotes always ends a cell. So `1,050` is two gifts, if the row has room for two.
 - An amount or a unit has to fit in 64 bits of cents, which is about 92 quadrillion dollars.
-- The rounded figures are printed with cents only if the unit isn't a whole number of dollars.
+- In dollars, the rounded figures are printed with cents only if the unit isn't a whole number of
+  dollars.
+- In thousands, they all have the same number of decimal places: the fewest that show every one of
+  them exactly. So a table whose rounded figures are all whole thousands has none, whatever the
+  unit.
 - In both tables, each run of line feeds and carriage returns in a name is printed as one space,
   together with any plain spaces beside it. Any other control character, even a tab, is printed as
   U+FFFD, and a direction mark is left out.
