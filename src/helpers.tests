@@ -26,3 +26,14 @@ pub fn Style.write(self, amount: i128) -> Text {
   if dimes != 0 or @least_places == 1 { return "{text}.{dimes}" }
   text
 }
+
+// Writes an amount in thousands of dollars, by moving its point three digits to the left and
+// dropping the zeros that are past `least_places`.
+pub fn as_thousands(amount: i128, least_places: Int = 0) -> Text {
+  digits = "{amount.abs()}".pad_start(6, '0')
+  var fraction = copy digits[digits.size - 5..]
+  while fraction.size > least_places and fraction.ends_with("0") { _ = fraction.pop() }
+  sign = if amount < 0 { "-" } else { "" }
+  whole = Style { least_places: 0 }.write(amount.abs() / 100_000 * 100)
+  if fraction.is_empty() { "{sign}{whole}" } else { "{sign}{whole}.{fraction}" }
+}

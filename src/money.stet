@@ -7,6 +7,8 @@ pub type Cents = i128
 // What the figures are rounded to, in cents.
 pub type Unit = Int where it >= 1
 
+const cents_per_thousand = 100_000
+
 // `rounded` is the multiple of `unit` just above or just below `exact`.
 pub spec fn is_neighbor(rounded: Int, exact: Int, unit: Int) -> Bool {
   unit > 0 and rounded % unit == 0 and exact - unit < rounded < exact + unit
@@ -120,7 +122,7 @@ pub fn with_cents(amount: Cents) -> Text {
   claim spells(result, amount), result.size <= 64
 
   proof written_amounts_read_back(amount)
-  "{in_dollars(amount)}.{Int((amount % 100).abs()).zero_pad(2)}"
+  "{sign_and_whole(amount, 100)}.{Int((amount % 100).abs()).zero_pad(2)}"
 }
 
 // Writes a multiple of `unit`, leaving off the cents if no multiple has any.
@@ -131,7 +133,28 @@ pub fn in_unit(amount: Cents, unit: Unit) -> Text {
   claim spells(result, amount), result.size <= 64
 
   proof written_amounts_read_back(amount)
-  if unit % 100 == 0 { in_dollars(amount) } else { with_cents(amount) }
+  if unit % 100 == 0 { sign_and_whole(amount, 100) } else { with_cents(amount) }
+}
+
+// A cent is 0.00001 of a thousand dollars, so no amount needs more than five.
+pub type DecimalPlaces = Int where 0 <= it <= 5
+
+// The fewest decimal places that show `amount` exactly, in thousands of dollars.
+pub fn places_in_thousands(amount: Cents) -> DecimalPlaces {
+  for places in 0..5 {
+    if amount % 10.pow(5 - places) == 0 { return places }
+  }
+
+  5
+}
+
+// Writes an amount in thousands of dollars, as 1,250 or -0.5.
+pub fn in_thousands(amount: Cents, places: DecimalPlaces) -> Text {
+  require places >= places_in_thousands(amount)
+
+  whole = sign_and_whole(amount, cents_per_thousand)
+  if places == 0 { return whole }
+  "{whole}.{Int((amount % cents_per_thousand).abs()).zero_pad(5)[..places]}"
 }
 
 // Writes a change as +250.00, -250.00 or 0.00.
@@ -143,11 +166,12 @@ pub fn as_change(amount: Cents) -> Text {
   if amount > 0 { "+{with_cents(amount)}" } else { with_cents(amount) }
 }
 
-// Writes an amount's sign and its whole dollars.
-fn in_dollars(amount: Cents) -> Text {
+// Writes an amount's sign, and how many whole times `unit` goes into it.
+fn sign_and_whole(amount: Cents, unit: Unit) -> Text {
+  require unit >= 100
   claim never panics
-  claim result == dollars_text(amount), result.size <= 60
+  claim result == whole_text(amount, unit), result.size <= 60
 
-  dollars = "{(amount / 100).abs()}".with_commas()
-  if amount < 0 { "-{dollars}" } else { dollars }
+  whole = "{(amount / unit).abs()}".with_commas()
+  if amount < 0 { "-{whole}" } else { whole }
 }

@@ -1,4 +1,4 @@
-import ./helpers { Places, Style }
+import ./helpers { Places, Style, as_thousands }
 
 test "an amount goes to the nearest multiple, and a half away from zero" {
   amounts: List<Cents> = [0, 49, 50, 100, 151, -49, -50, -100, -151]
@@ -86,6 +86,29 @@ test "amounts beyond 64 bits are written in full" (high: Int, low: u32) {
   amount = i128(high) * (1 << 32) + low
   expect with_cents(amount) == Style {}.write(amount)
   expect in_unit(amount * 100, 100) == Style { least_places: 0 }.write(amount * 100)
+}
+
+test "whole thousands are written without their last three zeros" {
+  amounts: List<Cents> = [1_200_000, 125_000_000, -300_000, 0, 100_000_000_000]
+  expect amounts.all(amount => places_in_thousands(amount) == 0)
+  expect amounts.map(amount => in_thousands(amount, 0)) == ["12", "1,250", "-3", "0", "1,000,000"]
+}
+
+test "part of a thousand is written to the cent, and keeps its sign" {
+  amounts: List<Cents> = [1_250_000, -50_000, 25_000, 100_100, 10, -1]
+  expect amounts.map(amount => in_thousands(amount, places_in_thousands(amount)))
+    == ["12.5", "-0.5", "0.25", "1.001", "0.0001", "-0.00001"]
+  expect in_thousands(1_250_000, 2) == "12.50"
+}
+
+test "any amount in thousands has its own digits, even beyond 64 bits" (high: Int, low: u32) {
+  drawn = i128(high) * (1 << 32) + low
+  amount = drawn - drawn % 10.pow(each(0..=5))
+  fewest = places_in_thousands(amount)
+  expect in_thousands(amount, fewest) == as_thousands(amount)
+  for places in fewest..=5 {
+    expect in_thousands(amount, places) == as_thousands(amount, places)
+  }
 }
 
 test "a change has a sign, unless it's nothing" {

@@ -10,15 +10,15 @@ proof fn replacing_commas_drops_them(text: [u8]) {
   }
 }
 
-spec fn dollars_text(amount: Int) -> [u8] {
-  (if amount < 0 { "-".bytes } else { [] }) + decimal_with_commas(amount.abs() / 100)
+spec fn whole_text(amount: Int, unit: Unit) -> [u8] {
+  (if amount < 0 { "-".bytes } else { [] }) + decimal_with_commas(amount.abs() / unit)
 }
 
 proof fn written_amounts_read_back(amount: Int) {
   spec dollars = amount.abs() / 100
   spec cents = amount.abs() % 100
-  claim spells(dollars_text(amount) + ['.'] + zero_padded(cents, 2), amount)
-  claim if amount % 100 == 0 { spells(dollars_text(amount), amount) }
+  claim spells(whole_text(amount, 100) + ['.'] + zero_padded(cents, 2), amount)
+  claim if amount % 100 == 0 { spells(whole_text(amount, 100), amount) }
 
   decimal_without_commas(dollars)
   decimal_back(dollars)
