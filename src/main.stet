@@ -1,9 +1,9 @@
-// round-gifts --unit DOLLARS [--group-by HEADING] [FILE]
+// round-gifts --unit DOLLARS [--group-by HEADING] [--in-thousands] [FILE]
 import cli
 import io
 import system
 import ./money { Unit }
-import ./report { Report }
+import ./report { Report, Scale }
 import ./sheet
 
 // Rounds a table of gifts by class and fund, so that every row and column still adds up.
@@ -13,10 +13,14 @@ import ./sheet
 //
 // With --group-by, one more column names each class's group, such as its decade. Each group's
 // classes are printed together, and are followed by their subtotal if there's more than one.
+//
+// With --in-thousands, the rounded table shows 12,000 as 12. It has decimals only if a figure needs
+// them, as 12,500 does. FILE, --unit and the moves are still in dollars.
 data Options {
   file: cli.FileOrDash?,
-  unit: Text,       // round to multiples of this amount, such as 1000
-  group_by: Text?,  // add subtotals for the groups in the column with this heading
+  unit: Text,          // round to multiples of this amount, such as 1000
+  group_by: Text?,     // add subtotals for the groups in the column with this heading
+  in_thousands: Bool,  // print the rounded table in thousands of dollars
 }
 
 Options is cli.Cli {
@@ -56,12 +60,13 @@ fn run(options: Options) {
     after read_sheet(_, _) returned _ { io.with_stdout failed }
   }
 
-  // What's printed is the report on the table that was read, in the unit and groups asked for.
+  // What's printed is the report on the table that was read, with the options asked for.
+  spec scale_asked = if options.in_thousands { Scale.thousands } else { Scale.dollars }
   claim if succeeds {
     any read_sheet(file, group_by) returned table {
       file == options.file
         and group_by == options.group_by
-        and io.printed() == Report.of(table, read_unit(options.unit)).text().bytes
+        and io.printed() == Report.of(table, read_unit(options.unit), scale_asked).text().bytes
     }
   }
 
@@ -70,7 +75,8 @@ fn run(options: Options) {
     fail Failure.bad_option("--group-by can't be blank")
   }
 
-  output = Report.of(read_sheet(options.file, options.group_by), unit).text()
+  scale: Scale = if options.in_thousands { :thousands } else { :dollars }
+  output = Report.of(read_sheet(options.file, options.group_by), unit, scale).text()
   io.with_stdout(add => add(output)) catch e {
     fail Failure.write_failed("the output is incomplete: {e}")
   }

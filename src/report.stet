@@ -2,8 +2,14 @@
 import unicode
 import ./figures { Figures }
 import ./grid { Grid }
-import ./money { Cents, Unit }
+import ./money { Cents, DecimalPlaces, Unit }
 import ./sheet { Sheet }
+
+// What the first table's figures are written in.
+pub table Scale | words: Str {
+  dollars       | "dollars"
+  thousands     | "thousands of dollars"
+}
 
 data Section { title: Text, rows: List<List<Text>> }
 
@@ -40,7 +46,7 @@ spec fn Section.cell(self, row: Int, column: Int) -> [u8] {
   }
 }
 
-pub fn Report.of(sheet: Sheet, unit: Unit) -> Report {
+pub fn Report.of(sheet: Sheet, unit: Unit, scale: Scale) -> Report {
   spec true_figures = Figures.of(sheet.gifts, sheet.groups.outline, unit)
   spec true_order = sheet.groups.row_order()
   claim never panics
@@ -70,8 +76,14 @@ pub fn Report.of(sheet: Sheet, unit: Unit) -> Report {
   prove every row in order { 0 <= row < figures.rounded.height }
 
   published = Section {
-    title: "Gifts in dollars, rounded to multiples of ${money.in_unit(unit, unit)}",
-    rows: labeled(sheet, order, figures.rounded, amount => money.in_unit(amount, unit)),
+    title: "Gifts in {scale.words}, rounded to multiples of ${money.in_unit(unit, unit)}",
+    rows: match scale {
+      :dollars => labeled(sheet, order, figures.rounded, amount => money.in_unit(amount, unit))
+      :thousands => {
+        places = places_for_all(figures.rounded)
+        labeled(sheet, order, figures.rounded, amount => money.in_thousands(amount, places))
+      }
+    },
   }
 
   moved = Section {
@@ -98,6 +110,17 @@ pub fn Report.of(sheet: Sheet, unit: Unit) -> Report {
   }
 
   Report { sections: [published, moved], summary: summary_of(figures) }
+}
+
+// The fewest decimal places that show every figure exactly in thousands. The figures all get that
+// many, so that their points line up.
+fn places_for_all(table: Grid) -> DecimalPlaces {
+  var places: DecimalPlaces = 0
+  for row in table.rows {
+    for amount in row { places = max(places, money.places_in_thousands(amount)) }
+  }
+
+  places
 }
 
 // Writes out a table that has totals, with the funds above it and its rows in `order`.

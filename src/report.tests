@@ -1,4 +1,6 @@
-fn report_on(csv_text: Str, unit: Unit) -> Report { Report.of(sheet.read(csv_text), unit) }
+fn report_on(csv_text: Str, unit: Unit, scale: Scale = :dollars) -> Report {
+  Report.of(sheet.read(csv_text), unit, scale)
+}
 
 test "the report has the rounded table, the moves and a summary" {
   expect report_on("Class,Library,Arts\n1975,1400,2450.25\n1976,0,300\n", 100_000).text() == """
@@ -89,6 +91,28 @@ test "a unit that isn't whole dollars is printed with its cents" {
   published = report_on("Class,Arts\n1975,-1.30\n", 25).sections[0]
   expect published.title == "Gifts in dollars, rounded to multiples of $0.25"
   expect published.rows[1] == ["1975", "-1.25", "-1.25"]
+}
+
+test "figures that aren't whole thousands keep their values, and their points line up" {
+  report = report_on("Class,Library,Arts\n1975,12400,3000\n1976,-480,\n", 50_000, :thousands)
+  expect report.text().starts_with("""
+    Gifts in thousands of dollars, rounded to multiples of $500
+
+    Class  Library  Arts  Total
+    1975      12.5   3.0   15.5
+    1976      -0.5   0.0   -0.5
+    Total     12.0   3.0   15.0
+
+    """)
+}
+
+test "whole thousands have no decimals, even if the unit could need them" {
+  rows = report_on(
+    "Class,Arts\n1975,12000\n1976,\n",
+    each(1, 100, 50_000, 150_000),
+    :thousands,
+  ).sections[0].rows
+  expect rows[1..] == [["1975", "12", "12"], ["1976", "0", "0"], ["Total", "12", "12"]]
 }
 
 test "a name that was wrapped in the spreadsheet is printed on one line" {

@@ -32,6 +32,7 @@ expect_text err 'no such file or folder'
 expect_exit 0 "$PROGRAM" --help
 expect_text out usage
 expect_text out '--group-by HEADING'
+expect_text out '--in-thousands'
 
 if [ -w /dev/full ]; then
   expect_exit 3 sh -c '"$PROGRAM" --unit 1000 gifts.csv > /dev/full'
