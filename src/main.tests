@@ -1,6 +1,6 @@
 // These tests run the real main on a simulated machine.
 import server/scenarios { CommandResult, run_command, start_command, write_file }
-import ./helpers { Style }
+import ./helpers { Style, as_thousands }
 import ./models
 import ./money { Cents }
 
@@ -625,6 +625,26 @@ fn check_report(report: Str, drawn: DrawnTable, unit: Unit) {
   expect parts[4] == "The figures moved ${in_all} in all, and the largest move was ${at_most}.\n"
 }
 
+fn places_in(cell: Str) -> Int { cell.cut('.').1?.size else 0 }
+
+// The report in thousands is the one in dollars, but for its first title and the point in each
+// rounded figure.
+fn check_in_thousands(report: Str, in_dollars: Str) {
+  parts = report.split_text("\n\n").list()
+  dollar_parts = in_dollars.split_text("\n\n").list()
+  expect parts[0] == dollar_parts[0].replace("in dollars", "in thousands of dollars")
+  expect parts[2..] == dollar_parts[2..]
+
+  var rows = cells_in(dollar_parts[1])
+  figures = rows[1..].flat_map(cells => cells[1..].map(cents_in))
+  places = figures.map(figure => places_in(as_thousands(figure))).max() else panic("no figures")
+  for edit cells in rows[1..] {
+    for edit cell in cells[1..] { cell = as_thousands(cents_in(cell), places) }
+  }
+
+  expect cells_in(parts[1]) == rows
+}
+
 test "a drawn table is followed from its CSV to the printed report, with groups and without" (
   drawn: DrawnTable,
   grouping: Grouping,
@@ -640,6 +660,10 @@ test "a drawn table is followed from its CSV to the printed report, with groups 
         expect first.exit_code == 0 and first.stderr == ""
         check_report(first.stdout, table, unit)
         expect run_command(command, input: table.csv()) == first
+
+        shorter = run_command("{command} --in-thousands", input: table.csv())
+        expect shorter.exit_code == 0 and shorter.stderr == ""
+        check_in_thousands(shorter.stdout, first.stdout)
       }
     }
   })

@@ -24,9 +24,9 @@ make_table() {
 }
 
 # Checks the report in the file $3 against the table of $1 funds in the file $2. A row goes by its
-# label, which for a subtotal is its group's name.
+# label, which for a subtotal is its group's name. A rounded figure of 1 stands for $scale dollars.
 check_report() {
-  awk -v funds="$1" -v unit=100000 '
+  awk -v funds="$1" -v unit=100000 -v scale="$scale" '
     function cents(text) { gsub(/[,+]/, "", text); return sprintf("%.0f", text * 100) + 0 }
     function refuse(why) { print why " in row " row ", column " column; exit 1 }
     function add_gift(row) { exact[row, column] += gift; exact[row, funds + 1] += gift }
@@ -48,7 +48,7 @@ check_report() {
       for (column = 1; column <= funds + 1; column++) {
         amount = cents($(NF - funds - 1 + column))
         if (is_second_table) moved[$1, column] = amount
-        else rounded[$1, column] = amount
+        else rounded[$1, column] = amount * scale
       }
       if ($1 == "Total") is_second_table = 1
     }
@@ -84,6 +84,9 @@ check_report() {
 # The slowest table here needs about a tenth of this.
 cpu_seconds=20
 
+# Set this to 1000 to print the tables in thousands.
+scale=1
+
 round_gifts() (
   ulimit -t "$cpu_seconds"
   "$PROGRAM" --unit 1000 $option gifts.csv
@@ -92,7 +95,8 @@ round_gifts() (
 try_table() {
   groups=${4:-0}
   if [ "$groups" = 0 ]; then option=; else option="--group-by Group"; fi
-  echo "$1 classes by $2 funds, $3, in $groups groups"
+  if [ "$scale" = 1000 ]; then option="$option --in-thousands"; fi
+  echo "$1 classes by $2 funds, $3, in $groups groups, at a scale of $scale"
   make_table "$1" "$2" "$3" "$groups" > gifts.csv
   round_gifts > report || { echo "it failed, or took over $cpu_seconds seconds"; exit 1; }
   check_report "$2" gifts.csv report
