@@ -115,6 +115,30 @@ pub spec fn spells_change(text: [u8], amount: Int) -> Bool {
   }
 }
 
+// The digit in a decimal place, counting from 0. One that's left off is zero.
+spec fn digit_at(fraction: [u8], place: Int) -> Int {
+  if fraction.get(place) is some(byte) { digit_of(byte) } else { 0 }
+}
+
+// Read as thousands of dollars, `text` is exactly `amount` cents. It has an optional minus sign,
+// the whole thousands with their commas, and then an optional point with up to five digits.
+pub spec fn spells_thousands(text: [u8], amount: Int) -> Bool {
+  opaque
+  unsigned = text.strip_prefix("-") else text
+  (thousands, after_point) = unsigned.cut('.')
+  whole = value_of_digits(thousands.filter(byte => byte != ','), 10)
+  fraction = after_point else []
+  cents = 100_000 * whole
+    + 10_000 * digit_at(fraction, 0)
+    + 1000 * digit_at(fraction, 1)
+    + 100 * digit_at(fraction, 2)
+    + 10 * digit_at(fraction, 3)
+    + digit_at(fraction, 4)
+  thousands == decimal_with_commas(whole)
+    and (after_point is none or (are_digits(fraction) and fraction.size <= 5))
+    and if unsigned == text { amount == cents } else { amount == -cents and cents > 0 }
+}
+
 // Writes an amount as 1,250.00.
 pub fn with_cents(amount: Cents) -> Text {
   claim never panics
@@ -141,6 +165,11 @@ pub type DecimalPlaces = Int where 0 <= it <= 5
 
 // The fewest decimal places that show `amount` exactly, in thousands of dollars.
 pub fn places_in_thousands(amount: Cents) -> DecimalPlaces {
+  claim never panics
+  claim terminates
+  claim has_enough_places(amount, result)
+  claim (result == 0) == (amount % 100_000 == 0)
+
   for places in 0..5 {
     if amount % 10.pow(5 - places) == 0 { return places }
   }
@@ -151,7 +180,12 @@ pub fn places_in_thousands(amount: Cents) -> DecimalPlaces {
 // Writes an amount in thousands of dollars, as 1,250 or -0.5.
 pub fn in_thousands(amount: Cents, places: DecimalPlaces) -> Text {
   require places >= places_in_thousands(amount)
+  claim never panics
+  claim terminates
+  claim spells_thousands(result, amount), result.size <= 66
+  claim if places == 0 { not result.has('.') }
 
+  proof written_thousands_read_back(amount, places)
   whole = sign_and_whole(amount, cents_per_thousand)
   if places == 0 { return whole }
   "{whole}.{Int((amount % cents_per_thousand).abs()).zero_pad(5)[..places]}"

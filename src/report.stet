@@ -46,7 +46,15 @@ spec fn Section.cell(self, row: Int, column: Int) -> [u8] {
   }
 }
 
+spec fn Scale.spells(self, text: [u8], amount: Int) -> Bool {
+  match self {
+    :dollars => money.spells(text, amount)
+    :thousands => money.spells_thousands(text, amount)
+  }
+}
+
 pub fn Report.of(sheet: Sheet, unit: Unit, scale: Scale) -> Report {
+  // The scale plays no part in the figures, so it can't change which way one is rounded.
   spec true_figures = Figures.of(sheet.gifts, sheet.groups.outline, unit)
   spec true_order = sheet.groups.row_order()
   claim never panics
@@ -57,7 +65,7 @@ pub fn Report.of(sheet: Sheet, unit: Unit, scale: Scale) -> Report {
   claim every section in result.sections { section.has_labels(sheet, true_order) }
   claim every at, row in true_order {
     every column in 0..=sheet.funds.size {
-      money.spells(result.sections[0].cell(at, column), true_figures.rounded.at(row, column))
+      scale.spells(result.sections[0].cell(at, column), true_figures.rounded.at(row, column))
         and money.spells_change(
           result.sections[1].cell(at, column),
           true_figures.moves.at(row, column),
@@ -65,8 +73,19 @@ pub fn Report.of(sheet: Sheet, unit: Unit, scale: Scale) -> Report {
     }
   }
 
-  claim result.sections[0].title
-    == "Gifts in dollars, rounded to multiples of ${money.in_unit(unit, unit)}"
+  // With a unit of whole thousands, every figure in thousands is a whole number.
+  claim if scale is :thousands and unit % 100_000 == 0 {
+    every at in 0..true_order.size {
+      every column in 0..=sheet.funds.size { not result.sections[0].cell(at, column).has('.') }
+    }
+  }
+
+  spec multiples = money.in_unit(unit, unit)
+  claim result.sections[0].title == match scale {
+    :dollars => "Gifts in dollars, rounded to multiples of ${multiples}"
+    :thousands => "Gifts in thousands of dollars, rounded to multiples of ${multiples}"
+  }
+
   spec in_all = money.with_cents(true_figures.moved_in_all)
   spec largest = money.with_cents(true_figures.largest_move)
   claim result.summary == "The figures moved ${in_all} in all, and the largest move was ${largest}."
@@ -94,11 +113,14 @@ pub fn Report.of(sheet: Sheet, unit: Unit, scale: Scale) -> Report {
   // In each table, a figure's cell is one down and one across, past the labels.
   prove every at, row in order {
     every column in 0..figures.rounded.width {
-      money.spells(published.cell(at, column), figures.rounded.at(row, column))
+      scale.spells(published.cell(at, column), figures.rounded.at(row, column))
     }
   } by {
-    prove published.rows[at + 1][column + 1]
-      == money.in_unit(figures.rounded.rows[row][column], unit)
+    spec amount = figures.rounded.rows[row][column]
+    prove published.rows[at + 1][column + 1] == match scale {
+      :dollars => money.in_unit(amount, unit)
+      :thousands => money.in_thousands(amount, places_for_all(figures.rounded))
+    }
   }
 
   prove every at, row in order {
@@ -115,6 +137,18 @@ pub fn Report.of(sheet: Sheet, unit: Unit, scale: Scale) -> Report {
 // The fewest decimal places that show every figure exactly in thousands. The figures all get that
 // many, so that their points line up.
 fn places_for_all(table: Grid) -> DecimalPlaces {
+  claim never panics
+  claim terminates
+  claim every row in table.rows {
+    every amount in row { result >= money.places_in_thousands(amount) }
+  }
+
+  claim if (every row in table.rows {
+    every amount in row { amount % 100_000 == 0 }
+  }) {
+    result == 0
+  }
+
   var places: DecimalPlaces = 0
   for row in table.rows {
     for amount in row { places = max(places, money.places_in_thousands(amount)) }
