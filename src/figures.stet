@@ -88,8 +88,10 @@ fn measure(moves: Grid) -> (Cents, Cents) {
     invariant in_all == range_list(0, row).sum(above => moved_across(moves, above, moves.width))
     invariant 0 <= in_all <= (row * moves.width) << 63
 
-    // The largest so far is at (top, left), and no move in the rows above is larger.
+    // The largest so far is at (top, left).
     invariant 0 <= top < moves.height, 0 <= left < moves.width, largest == moves.at(top, left).abs()
+
+    // No move in the rows above is larger.
     invariant every above in 0..row {
       every column in 0..moves.width { moves.at(above, column).abs() <= largest }
     }

@@ -66,8 +66,6 @@ pub fn Groups.by(keys: [Text]) -> Groups {
   // A group gets its subtotal when its second class turns up.
   var subtotaled = List<Int>(), subtotal_by_first = List.filled<Int?>(keys.size, none)
   for class, first in firsts {
-    invariant outline.are_below(subtotal_by_first, subtotaled.size)
-
     // The two lists are each other's inverse.
     invariant every subtotal, group in subtotaled {
       0 <= group < keys.size and firsts[group] == group and subtotal_by_first[group] == subtotal

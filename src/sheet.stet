@@ -178,8 +178,8 @@ pub fn read(text: Str, group_by: Str? = none) -> Sheet {
     }
 
     // So is each group's name.
-    invariant group_names.size == if group_column is none { 0 } else { classes.size }
     invariant every at, group in group_names { has_cell(rows[at + 1], group_column, group) }
+    invariant group_names.size == if group_column is none { 0 } else { classes.size }
     invariant every gifts in amounts {
       gifts.size == funds.size and every gift in gifts { -(1 << 63) <= gift <= 1 << 63 }
     }

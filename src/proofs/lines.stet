@@ -222,24 +222,11 @@ proof fn weigh_a_row(
       line => weight(line) * lines.share(line, row, column, flows.at(row, column))
     )
   } by {
-    ends_are_its_own(lines, row, column)
     sum_of_two_terms(
       lines.count(),
       lines.source_of(row, column),
       lines.target_of(row, column),
       line => weight(line) * lines.share(line, row, column, flows.at(row, column)),
-    )
-  }
-
-  prove every line in 0..lines.count() {
-    weight(line) * lines.surplus_across(flows, line, row, lines.width)
-      == columns.sum(column => weight(line) * lines.share(line, row, column, flows.at(row, column)))
-  } by {
-    sum_scaled(
-      columns,
-      weight(line),
-      column => lines.share(line, row, column, flows.at(row, column)),
-      column => weight(line) * lines.share(line, row, column, flows.at(row, column)),
     )
   }
 
