@@ -3,7 +3,8 @@
 Rounds a table of gifts by class and fund for publication, so that every row, column and total still
 adds up, and the grand total is on its nearest multiple. Exactly halfway goes away from zero. Of all
 the ways to do that, it picks one that moves the figures least in all. It can also
-print subtotals for groups of classes, which are rounded together with the rest.
+print subtotals for groups of classes, which are rounded together with the rest, and print the table
+in thousands of dollars.
 
 ## Running it
 
@@ -87,6 +88,26 @@ option.
 A table of 150 classes in 15 groups by 30 funds takes about 10 ms. Many groups make a large table
 slower: one of 1,000 by 1,000 takes about 7 seconds in 10 groups, and 45 in 100.
 
+## In thousands
+
+`--in-thousands` prints the first table's entries, subtotals and totals in thousands of dollars, and
+its title says so. This is how `--unit 1000 --in-thousands examples/gifts.csv` begins:
+
+    Gifts in thousands of dollars, rounded to multiples of $1,000
+
+    Class  Scholarships  Library  Athletics  Total
+    1975             12        3          2     17
+    1990              9        0          2     11
+    2005              4        1          0      5
+    Total            25        4          4     33
+
+The file's amounts and `--unit` are still in dollars, and the figures are rounded just as they are
+without the option. The table of moves and the summary stay in dollars and cents.
+
+With a unit that's a multiple of $1,000, every figure is a whole number. A unit such as 500 can give
+a figure that isn't. It's never cut or rounded again, so 12,500 is printed as `12.5`, and the rest
+of that table gets as many decimal places.
+
 ## How it works
 
 Each figure starts on its nearest multiple, and the grand total stays there. While a row, a column
@@ -96,7 +117,7 @@ is in src/lines.stet, the method is in src/balance.stet, and the lemmas are in s
 
 ## What's proved
 
-These hold for every table and every unit, with groups or without.
+These hold for every table and every unit, with groups or without, in dollars or in thousands.
 
 **Reading**
 - An amount is read as exactly the cents that it spells. It's refused if, and only if, it's
@@ -134,6 +155,11 @@ These hold for every table and every unit, with groups or without.
 - Each cell of the two tables spells its figure or its move to the cent, and is in the row and the
   column of its own class or subtotal, and fund. A subtotal is labeled with its own group's name, as
   first spelled. Putting a wrapped name on one line is only tested.
+- `--in-thousands` changes no rounded figure, no move and nothing in the summary. A cell of the
+  first table, read as thousands, is exactly the figure that it would spell in dollars. If the unit
+  is a multiple of $1,000, it's a whole number.
+- The first table's title says "thousands of dollars" just when its cells are in thousands, and
+  otherwise "dollars". It gives the unit in dollars.
 - Given its options, the command exits with 0 just when it has printed that report and nothing else,
   so the same table and options print the same report. Nothing goes to standard output unless the
   table was accepted, and after that only a failed write can stop the report.
@@ -155,7 +181,8 @@ separately, and that memory and time don't run out. They assume nothing about th
 - Dropping the spaces around a quoted cell. The proof of reading starts from the text after that.
 - Putting a wrapped name on one line. A name with no line break is proved to be left as it is.
 - Turning the report's titles, cells and summary into lines of aligned text, in `Report.text`.
-- How a figure is styled: that it has commas, and when it has cents. Its value is proved.
+- How a figure is styled: in dollars, that it has commas and when it has cents, and in thousands,
+  how many decimal places it has if the unit isn't a multiple of $1,000. Its value is proved.
 - How long it takes, for tables from one column to one row, and from one group to many.
 - Which of several equally close roundings is chosen. The tests record the choice for some tables.
 - Parsing the options, opening the file, the messages, and which exit code a failure gets.
