@@ -119,6 +119,11 @@ is in src/lines.stet, the method is in src/balance.stet, and the lemmas are in s
 
 These hold for every table and every unit, with groups or without, in dollars or in thousands.
 
+They cover the work from the file's cells to the report's cells. The first and last steps are only
+tested: dropping the spaces around quoted cells, and turning the report into lines of aligned text.
+So is the handling of names: finding their words, telling whether two are the same, and putting a
+wrapped one on one line.
+
 **Reading**
 - An amount is read as exactly the cents that it spells. It's refused if, and only if, it's
   malformed, has more than two decimal places, or doesn't fit in 64 bits of cents. `cents_in` in
@@ -127,12 +132,12 @@ These hold for every table and every unit, with groups or without, in dollars or
   left out, and a blank cell is zero. A class's group is its own cell under the given heading.
 - A table is refused if its first cell has a digit, and the rest of that row is amounts or blanks.
   The column of groups doesn't count.
-- It's also refused if one of the four words for totals is among the words of a class's or a group's
-  name, or of a fund's whose last word isn't "Fund". Finding the words in a name is only tested.
+- It's also refused if a class, a group or a fund has the word "total", "totals", "subtotal" or
+  "subtotals" in its name, unless it's a fund whose last word is "Fund".
 
 **Grouping**
 - Each group of two or more classes has one subtotal, which counts all of its classes and no others.
-  A class that's alone has none. Telling whether two names are the same is only tested.
+  A class that's alone has none.
 - Each class and each subtotal has just one row. Groups are in the order of their first classes,
   each with its classes in the file's order and then its subtotal, and the Total row is last.
 - Without `--group-by`, there are no subtotals, and the classes stay in the file's order.
@@ -142,27 +147,28 @@ These hold for every table and every unit, with groups or without, in dollars or
 - Each rounded row adds up across, including the subtotals and the Total row. Each subtotal is the
   sum of its own classes' rounded figures, and the Total row is the sum of every class's, once each.
 - Every figure, subtotals and totals included, lands on the multiple just above or just below its
-  true value. One that's on a multiple stays put, and a gift never becomes a loss.
+  true value. One that's on a multiple stays put, and a positive one never becomes negative.
 - The grand total is on its nearest multiple, and exactly halfway goes away from zero.
 - No other table that keeps those rules moves the figures less in all, counting entries, subtotals
   and totals alike.
-- The figures depend only on the amounts, their order, the unit and which classes are grouped
-  together, so the names play no other part.
+- The figures depend only on the amounts, their order, the unit and the groups, so renaming a class
+  or a fund changes no figure. Renaming a group changes none either, but that isn't proved.
 
 **Reporting**
 - Each move is the rounded figure less the true one. The summary gives the sum of the moves' sizes,
   and the largest of them.
-- Each cell of the two tables spells its figure or its move to the cent, and is in the row and the
-  column of its own class or subtotal, and fund. A subtotal is labeled with its own group's name, as
-  first spelled. Putting a wrapped name on one line is only tested.
+- Each cell of the two tables shows its figure or its move to the cent, beside the right class or
+  subtotal and under the right fund. A subtotal is labeled with its own group's name, as first
+  spelled.
 - `--in-thousands` changes no rounded figure, no move and nothing in the summary. A cell of the
-  first table, read as thousands, is exactly the figure that it would spell in dollars. If the unit
+  first table, read as thousands, is exactly the figure that it would show in dollars. If the unit
   is a multiple of $1,000, it's a whole number.
 - The first table's title says "thousands of dollars" just when its cells are in thousands, and
   otherwise "dollars". It gives the unit in dollars.
-- Given its options, the command exits with 0 just when it has printed that report and nothing else,
-  so the same table and options print the same report. Nothing goes to standard output unless the
-  table was accepted, and after that only a failed write can stop the report.
+- Apart from `--help`, the command exits with 0 just when it has printed that report and nothing
+  else. The same table and options always print the same report.
+- A table that's refused prints nothing on standard output. Once a table is accepted, only a failed
+  write can stop its report.
 
 **Finishing**
 - Reading the table's text, rounding it and laying out the report always finish, and never overflow
@@ -174,13 +180,9 @@ separately, and that memory and time don't run out. They assume nothing about th
 ## What's only tested
 
 - That a valid table is accepted, and which mistake is reported.
-- Finding the words in a name, past its case, punctuation and invisible characters. That a name is
-  refused if it's missing, repeated, or another name for totals, such as "Sum".
-- Telling whether two headings or two groups' names are the same, and refusing a table that has the
-  heading twice.
-- Dropping the spaces around a quoted cell. The proof of reading starts from the text after that.
-- Putting a wrapped name on one line. A name with no line break is proved to be left as it is.
-- Turning the report's titles, cells and summary into lines of aligned text, in `Report.text`.
+- The first and last steps, and the handling of names, as the section above says.
+- That a name is refused if it's missing, repeated, or another name for totals, such as "Sum", and
+  that a table is refused if it has the `--group-by` heading twice.
 - How a figure is styled: in dollars, that it has commas and when it has cents, and in thousands,
   how many decimal places it has if the unit isn't a multiple of $1,000. Its value is proved.
 - How long it takes, for tables from one column to one row, and from one group to many.
