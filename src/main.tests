@@ -312,6 +312,35 @@ test "a mistake in the groups exits with 1, and gives its line" with scenarios {
   })
 }
 
+test "two ditto marks can't swallow a class" with scenarios {
+  with_tool(() => {
+    reason = "a quote runs over several rows, so write out any ditto marks"
+    groups_first = """
+      Decade,Class,Library
+      1970s,1975,1000
+      ",1976,2000
+      ",1977,3000
+      1980s,1980,4000
+
+      """
+    groups_last = """
+      Class, Library, Decade
+      1975, 1000, 1970s
+      1976, 2000, "
+      1977, 3000, "
+      1980, 4000, 1980s
+
+      """
+    for table in [groups_first, groups_last.replace("\n", "\r\n")] {
+      expect run_command("--unit 1000 --group-by Decade", input: table)
+        == refused(1, "line 3: {reason}")
+    }
+
+    among_classes = "Class,Library\n1974,500\n1975,1000\n\",2000\n1980,4000\n\",3000\n"
+    expect run_command("--unit 1000", input: among_classes) == refused(1, "line 4: {reason}")
+  })
+}
+
 test "a blank heading exits with 2, even if a column has one" with scenarios {
   with_tool(() => {
     for heading in ["", "  ", "\u{a0}\u{200e}"] {
