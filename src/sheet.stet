@@ -49,6 +49,19 @@ spec fn trimmed(cell: [u8]) -> List<u8> {
   if cell.size <= 1 << 48 and cell.utf8() is some(text) { unicode.trim(text).bytes } else { cell }
 }
 
+// What's between two ditto marks on different rows is read as one quoted cell. It has a line break,
+// and the comma that follows the first mark or comes before the second.
+spec fn runs_over_rows(cell: [u8]) -> Bool {
+  (cell.has('\n') or cell.has('\r'))
+    and (trimmed(cell).first() == ',' or trimmed(cell).last() == ',')
+}
+
+spec fn keeps_rows_apart(text: [u8]) -> Bool {
+  every row in csv.table_of(text, ',') {
+    every cell in row { not runs_over_rows(cell) }
+  }
+}
+
 spec fn is_gift(cell: [u8], gift: Int) -> Bool {
   if cell.size == 0 { gift == 0 } else { money.spells(cell, gift) }
 }
@@ -115,7 +128,8 @@ fn without_spaces_around_quotes(text: Str) -> Text {
 // Each row is checked before the next is read, so that the first mistake is the one that's
 // reported.
 pub fn read(text: Str, group_by: Str? = none) -> Sheet {
-  spec file_rows = rows_in(csv.without_bom(without_spaces_around_quotes(text), true))
+  spec file = csv.without_bom(without_spaces_around_quotes(text), true)
+  spec file_rows = rows_in(file)
   claim never panics
   claim terminates
   claim if succeeds { result.is_from(file_rows) }
@@ -126,6 +140,9 @@ pub fn read(text: Str, group_by: Str? = none) -> Sheet {
     is_headed(file_rows[0], result.group_column, heading)
       and result.groups.are_by(result.group_names.map(name => key_of(name)))
   }
+
+  // No row is lost inside another's cell, in any column.
+  claim if succeeds { keeps_rows_apart(file) }
 
   // No class's gifts are taken for the names of the funds.
   claim if succeeds { not could_be_class(bytes_of([result.corner] + result.funds)) }

@@ -291,3 +291,55 @@ test "a row is skipped only if its group is blank too, and needs a cell for ever
   expect refusal("Class,A,Decade\n1975,1", "Decade") == "line 2: expected 3 cells, but found 2"
   expect refusal("Class,Decade,A\n1975,70s", "Decade") == "line 2: expected 1 amount, but found 0"
 }
+
+const ditto_refusal = "a quote runs over several rows, so write out any ditto marks"
+
+// Why a table of 3 rows by 3 columns is refused, if the cells at `places` are ditto marks. Any
+// column can be the groups, the classes or gifts.
+fn refusal_of_dittos(places: [Int], mark: Str, line_end: Str, group_by: Str?) -> Text {
+  cells = List.filled_by(9, at => if places.has(at) { copy mark } else { "{at}" })
+  rows = cells.chunks(3).map(row => row.join(","))
+  refusal("A,B,C{line_end}{rows.join(line_end)}", group_by)
+}
+
+test "no table with ditto marks is accepted, however many there are and wherever they are" {
+  (mark, line_end) = (each(`"`, ` " `), each("\n", "\r\n"))
+  headings: List<Str?> = [none, "A", "B", "C"]
+  group_by = each(headings)
+  expect refusal_of_dittos([], mark, line_end, group_by) == "accepted"
+  for choice in 1..512 {
+    places = List.filled_by(9, at => at).filter(at => choice / 2.pow(at) % 2 == 1)
+    verdict = refusal_of_dittos(places, mark, line_end, group_by)
+    expect verdict != "accepted"
+    if places.size > 1 and places.all(at => at % 3 == places[0] % 3) {
+      expect verdict == "line {places[0] / 3 + 2}: {ditto_refusal}"
+    }
+  }
+}
+
+test "a name runs over several rows just if it has a line break, and a comma at either end" {
+  (before, after, line) = each(
+    ("", ",Group,A\n1975,70s,1", 1),
+    ("Class,Group,", "\n1975,70s,1", 1),
+    ("Class,Group,A\n\n", ",70s,1", 3),
+    ("Class,Group,A\n\"Class of\n1975\",", ",1", 2),
+  )
+  for code in 0..6.pow(4) {
+    parts =
+      List.filled_by(4, at => copy ["x", ",", " ", "\u{a0}", "\n", "\r"][code / 6.pow(at) % 6])
+    visible = parts.filter(part => part == "x" or part == ",")
+    if visible.is_empty() { continue }
+    is_wrapped = parts.has("\n") or parts.has("\r")
+    is_refused = is_wrapped and (visible.first() == "," or visible.last() == ",")
+    expect refusal("{before}{quoted(parts.join(""))}{after}", "Group")
+      == if is_refused { "line {line}: {ditto_refusal}" } else { "accepted" }
+  }
+}
+
+test "a quote that runs over rows is its row's first mistake, but comes after an earlier row's" {
+  cell = quoted(",\n")
+  row = each(",1976,{cell}", "Total,,{cell}", "70s,1975,{cell}", "{cell}", "70s,1976,lots,{cell}")
+  expect refusal("Decade,Class,A\n70s,1975,1\n{row}", "Decade") == "line 3: {ditto_refusal}"
+  expect refusal("Decade,Class,A\n70s,,1\n{row}", "Decade") == "line 2: a class has no name"
+  expect refusal(row, "Decade") == "line 1: {ditto_refusal}"
+}
