@@ -29,6 +29,8 @@
 9. `--in-thousands` never changes which way a figure is rounded, and the first table's title always
    says whether its figures are in dollars or in thousands. The moves and the summary are always in
    dollars and cents.
+10. A table prints no figures if a quoted cell has a line break, and begins or ends with a comma
+    once the spaces and line breaks around its text are ignored.
 
 ## Other rules
 - Among equally close roundings, the choice depends only on the amounts, the unit, the order of the
@@ -36,6 +38,8 @@
 - A table needs at least one class and one fund, and each row needs a cell for every fund. Blank
   rows are skipped, and spaces around a cell are ignored. Outside a cell's quotes, only plain spaces
   and tabs are allowed.
+- Rule 10 covers the headings too, and a line break there is a line feed or a carriage return. If
+  the same row isn't valid CSV, as when a quote is never closed, that's reported instead.
 - A first row that could be a class is reported before any mistake in the funds' names. But a first
   row of just one cell is told that it needs commas, even if it has a digit.
 - Each class and each fund needs a name of its own. Names are compared without their case or any

@@ -50,6 +50,10 @@ is refused for having no row of funds. So funds may go by their account numbers,
 `Class,4010,4020`, after a first cell with no digit. If the row of funds is missing and the first
 class has no digit, such as "Friends", that isn't noticed, and its gifts become the headings.
 
+A ditto mark (`"`) doesn't mean "as above", and two of them would turn the rows between into one
+cell. So a quoted cell is refused if it has a line break, and begins or ends with a comma, apart
+from any spaces and line breaks. Other wrapped names are accepted, even with commas inside.
+
 It exits with 1 for a mistake in the table, 2 for a bad option or a file that can't be read, and 3
 if the output can't be written. If its output's reader goes away, as `head` does, it exits with 141.
 

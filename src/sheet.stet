@@ -245,6 +245,11 @@ fn next_row(edit reader: csv.Reader) -> Row? {
     }
 
     if not has_row { return none }
+    if reader.row.any(cell => is_between_dittos(cell)) {
+      message = "a quote runs over several rows, so write out any ditto marks"
+      fail Problem { line: reader.line, message }
+    }
+
     proof each_cell_has_a_byte(reader.row, reader.row.size)
     cells = reader.row.map(cell => copy unicode.trim(cell))
     prove records == [records[0]] + csv.table_of(reader.remaining(), ',')
@@ -253,6 +258,16 @@ fn next_row(edit reader: csv.Reader) -> Row? {
     prove records[0].map(trimmed) == bytes_of(cells)
     if cells.any(cell => not cell.is_empty()) { return Row { line: reader.line, cells } }
   }
+}
+
+// This needs the cell before it's trimmed, since in the first or last column, the line break may be
+// right beside a mark. Only a quoted cell can have a line break.
+fn is_between_dittos(cell: Str) -> Bool {
+  claim result == runs_over_rows(cell)
+
+  if not (cell.has('\n') or cell.has('\r')) { return false }
+  text = unicode.trim(cell)
+  text.starts_with(",") or text.ends_with(",")
 }
 
 fn Row.problem(self, message: Str) -> Problem { Problem { line: @line, message } }

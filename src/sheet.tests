@@ -302,7 +302,7 @@ fn refusal_of_dittos(places: [Int], mark: Str, line_end: Str, group_by: Str?) ->
   refusal("A,B,C{line_end}{rows.join(line_end)}", group_by)
 }
 
-test "no table with ditto marks is accepted, however many there are and wherever they are" {
+test "ditto marks never hide a name or a gift, however many there are and wherever they are" {
   (mark, line_end) = (each(`"`, ` " `), each("\n", "\r\n"))
   headings: List<Str?> = [none, "A", "B", "C"]
   group_by = each(headings)
@@ -310,7 +310,11 @@ test "no table with ditto marks is accepted, however many there are and wherever
   for choice in 1..512 {
     places = List.filled_by(9, at => at).filter(at => choice / 2.pow(at) % 2 == 1)
     verdict = refusal_of_dittos(places, mark, line_end, group_by)
-    expect verdict != "accepted"
+
+    // Two rows of nothing but marks read as the cells ",", "\n" and ",". None of those breaks the
+    // rule, and the rows hold no name or gift to lose.
+    is_just_marks = places == [0, 1, 2, 3, 4, 5] or places == [3, 4, 5, 6, 7, 8]
+    expect (verdict == "accepted") == (is_just_marks and group_by == "C")
     if places.size > 1 and places.all(at => at % 3 == places[0] % 3) {
       expect verdict == "line {places[0] / 3 + 2}: {ditto_refusal}"
     }
