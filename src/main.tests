@@ -98,6 +98,19 @@ test "funds may go by their account numbers" with scenarios {
   })
 }
 
+test "the headings of a second export aren't counted as gifts" with scenarios {
+  with_tool(() => {
+    joined = "Class,4010,4020\n1975,1000,2000\nClass,4010,4020\n1976,1000,2000\n"
+    expect run_command("--unit 1000", input: joined)
+      == refused(1, "line 3: the row of headings appears again")
+
+    first = "\u{feff}Class,Decade,4010,4020\n1975,1970s,1000,2000\n"
+    second = "\u{feff}CLASS,Decade,4020,4010\n1976,1970s,2000,1000\n"
+    expect run_command("--unit 1000 --group-by Decade", input: "{first}\n{second}")
+      == refused(1, "line 4: the row of headings appears again")
+  })
+}
+
 test "a name in a message can't control the terminal" with scenarios {
   with_tool(() => {
     expect run_command("-u 1", input: "Class,A\n\u{1b}[2J,1\n\u{1b}[2J,1\n")
