@@ -147,6 +147,11 @@ pub fn read(text: Str, group_by: Str? = none) -> Sheet {
   // No class's gifts are taken for the names of the funds.
   claim if succeeds { not could_be_class(bytes_of([result.corner] + result.funds)) }
 
+  // Nor are the names of the funds taken for a class's gifts, if the headings are repeated.
+  claim if succeeds {
+    every class in result.classes { key_of(class) != key_of(result.corner) }
+  }
+
   // Nothing that's called a total is counted as gifts, but for a fund such as "Total Wellness
   // Fund".
   claim if succeeds {

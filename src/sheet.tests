@@ -347,3 +347,29 @@ test "a quote that runs over rows is its row's first mistake, but comes after an
   expect refusal("Decade,Class,A\n70s,,1\n{row}", "Decade") == "line 2: a class has no name"
   expect refusal(row, "Decade") == "line 1: {ditto_refusal}"
 }
+
+test "the headings are refused on any later row, however they're spelled, grouped or not" {
+  (corner, again) = each(
+    ("Class", "Class"),
+    ("CLASS", "\u{feff}class "),
+    ("\"Class\nyear\"", "Class \u{a0}Ye\u{ad}ar"),
+    ("Année", "ANNE\u{301}E"),
+  )
+  var rows: List<Text> = ["{corner},4010,4020", "1975,1,2", "1976,3,4"]
+  at = each(1..=3)
+  rows.insert(at, "{again},{each("4010,4020", "4020,4030", ",", "Library,Arts", "4010", "1,2,3")}")
+  table = rows.join("\n")
+  expected = "line {at + 1}: the row of headings appears again"
+  expect refusal(table) == expected
+  expect refusal(with_groups(table, each(0..=2), ["Decade", "70s", "Decade", "70s"]), "Decade")
+    == expected
+}
+
+test "only the heading above the classes is kept from them, after the other checks on a name" {
+  expect refusal("Decade,Class,A\nClass,{each("Decade", "A", "Class*", "Classes")},1", "Decade")
+    == "accepted"
+  expect refusal("Class,Class\n1975,1") == "accepted"
+  expect refusal(",4010\n,4010") == "line 2: a class has no name"
+  expect refusal("Total gifts,4010\nTotal gifts,4010").starts_with("line 2: leave out")
+  expect refusal("Decade,Class,4010\n,Class,4010", "Decade") == "line 2: a group has no name"
+}
