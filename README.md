@@ -50,6 +50,9 @@ is refused for having no row of funds. So funds may go by their account numbers,
 `Class,4010,4020`, after a first cell with no digit. If the row of funds is missing and the first
 class has no digit, such as "Friends", that isn't noticed, and its gifts become the headings.
 
+A class is refused if it has the same name as the heading above the classes, without regard to case
+or spacing. That catches the second row of headings when two exports are joined.
+
 A ditto mark (`"`) doesn't mean "as above", and two of them would turn the rows between into one
 cell. So a quoted cell is refused if it has a line break, and begins or ends with a comma, apart
 from any spaces and line breaks. Other wrapped names are accepted, even with commas inside.

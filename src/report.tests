@@ -140,8 +140,10 @@ fn shown_gap(gap: Str) -> Text {
   if gap.has('\n') or gap.has('\r') { " " } else { copy gap }
 }
 
+// It takes two reports, since a class can't have the name of the heading above it.
 fn report_with_name(name: Str) -> Text {
-  report_on("\"{name}\",\"{name}\",Arts\n1975,1,2\n\"{name}\",3,4\n", 100).text()
+  report_on("\"{name}\",\"{name}\",Arts\n1975,1,2\n", 100).text()
+    + report_on("Class,Library,Arts\n1975,1,2\n\"{name}\",3,4\n", 100).text()
 }
 
 test "any gap with a line break is one space wherever a name is printed, and nothing else changes" {

@@ -188,6 +188,7 @@ pub fn read(text: Str, group_by: Str? = none) -> Sheet {
     header.check_name(:fund, fund, edit fund_keys)
   }
 
+  corner_key = key_of(header.cells[0])
   var class_keys = Set<Text>(), classes = List<Text>(), amounts = List<List<Cents>>()
   var group_names = List<Text>()
   while next_row(edit reader) is some(whole_row) {
@@ -211,6 +212,7 @@ pub fn read(text: Str, group_by: Str? = none) -> Sheet {
     if group_column is some(column) { group_names.push(whole_row.group_name(column, column_count)) }
     row = whole_row.without(group_column)
     row.check_name(:class, row.cells[0], edit class_keys)
+    if key_of(row.cells[0]) == corner_key { fail row.problem("the row of headings appears again") }
     classes.push(row.cells[0])
     amounts.push(row.amounts(funds))
   }

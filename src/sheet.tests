@@ -355,14 +355,14 @@ test "the headings are refused on any later row, however they're spelled, groupe
     ("\"Class\nyear\"", "Class \u{a0}Ye\u{ad}ar"),
     ("Année", "ANNE\u{301}E"),
   )
-  var rows: List<Text> = ["{corner},4010,4020", "1975,1,2", "1976,3,4"]
+  var rows: List<Text> = ["CORNER,4010,4020", "1975,1,2", "1976,3,4"]
   at = each(1..=3)
   rows.insert(at, "{again},{each("4010,4020", "4020,4030", ",", "Library,Arts", "4010", "1,2,3")}")
   table = rows.join("\n")
-  expected = "line {at + 1}: the row of headings appears again"
-  expect refusal(table) == expected
-  expect refusal(with_groups(table, each(0..=2), ["Decade", "70s", "Decade", "70s"]), "Decade")
-    == expected
+  grouped = with_groups(table, each(0..=2), ["Decade", "70s", "Decade", "70s"])
+  expected = "line {corner.lines().size + at}: the row of headings appears again"
+  expect refusal(table.replace("CORNER", corner)) == expected
+  expect refusal(grouped.replace("CORNER", corner), "Decade") == expected
 }
 
 test "only the heading above the classes is kept from them, after the other checks on a name" {
