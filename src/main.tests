@@ -225,6 +225,75 @@ test "groups that are apart are gathered, and a group of one has no subtotal" wi
   })
 }
 
+test "a class that's alone shows its group, so it doesn't seem part of the next" with scenarios {
+  table = "Decade,Class,Library\n1970's,1974,9000\n1970s,1975,1000\n1970s,1976,2000\n"
+  stdout = """
+    Gifts in dollars, rounded to multiples of $1,000
+
+    Class          Library   Total
+    1974 (1970's)    9,000   9,000
+    1975             1,000   1,000
+    1976             2,000   2,000
+    1970s total      3,000   3,000
+    Total           12,000  12,000
+
+    How far each figure moved, in dollars (rounded minus exact)
+
+    Class          Library  Total
+    1974 (1970's)     0.00   0.00
+    1975              0.00   0.00
+    1976              0.00   0.00
+    1970s total       0.00   0.00
+    Total             0.00   0.00
+
+    The figures moved $0.00 in all, and the largest move was $0.00.
+
+    """
+  with_tool(() => {
+    expect run_command("--unit 1000 --group-by Decade", input: table) == CommandResult { stdout }
+  })
+}
+
+test "a lone class's label is on one line, and doesn't give the same name twice" with scenarios {
+  table = """
+    Group,Class,Scholarships,Library
+    "Other
+    donors","Parents,
+    staff",2310,870
+    FRIENDS,Friends,1120,
+    Alumni,1975,12990,3340
+    Alumni,1976,3910,2020
+
+    """
+  stdout = """
+    Gifts in dollars, rounded to multiples of $1,000
+
+    Class                          Scholarships  Library   Total
+    Parents, staff (Other donors)         3,000    1,000   4,000
+    Friends                               1,000        0   1,000
+    1975                                 13,000    3,000  16,000
+    1976                                  4,000    2,000   6,000
+    Alumni total                         17,000    5,000  22,000
+    Total                                21,000    6,000  27,000
+
+    How far each figure moved, in dollars (rounded minus exact)
+
+    Class                          Scholarships  Library    Total
+    Parents, staff (Other donors)       +690.00  +130.00  +820.00
+    Friends                             -120.00     0.00  -120.00
+    1975                                 +10.00  -340.00  -330.00
+    1976                                 +90.00   -20.00   +70.00
+    Alumni total                        +100.00  -360.00  -260.00
+    Total                               +670.00  -230.00  +440.00
+
+    The figures moved $4,800.00 in all, and the largest move was $820.00.
+
+    """
+  with_tool(() => {
+    expect run_command("--unit 1000 --group-by Group", input: table) == CommandResult { stdout }
+  })
+}
+
 test "a subtotal on a multiple stays put, and the column of groups may be among the others"
     with scenarios {
   table = """
