@@ -692,12 +692,20 @@ fn DrawnTable.groups(self) -> List<List<Int>> {
 
 fn DrawnTable.subtotals(self) -> List<List<Int>> { @groups().filter(group => group.size > 1) }
 
+fn DrawnTable.label(self, class: Int) -> Text {
+  name = class_names[class]
+  grouping = @grouping else return name
+  group = grouping.groups[class].cell
+  is_alone = @groups().any(classes => classes == [class])
+  if is_alone and group != name { "{name} ({group})" } else { name }
+}
+
 // The cells that a printed table should have, given its figures in the model's order.
 fn DrawnTable.labeled(self, figures: [Text]) -> List<List<Text>> {
   by_row = figures.chunks(@width + 1).map(row => copy row)
   var rows: List<List<Text>> = [["Class"] + @funds() + ["Total"]], next_total = @height
   for group in @groups() {
-    for class in group { rows.push([class_names[class]] + by_row[class]) }
+    for class in group { rows.push([@label(class)] + by_row[class]) }
     if group.size > 1 and @grouping is some(grouping) {
       rows.push(["{grouping.groups[group[0]].cell} total"] + by_row[next_total])
       next_total += 1
@@ -712,8 +720,8 @@ fn check_report(report: Str, drawn: DrawnTable, unit: Unit) {
   parts = report.split_text("\n\n").list()
   expect parts.size == 5
   printed = cells_in(parts[1])
-  entries = drawn.classes().flat_map(class => {
-    row = printed.first_where(cells => cells[0] == class) else panic("a class is missing")
+  entries = List.filled_by(drawn.height, class => drawn.label(class)).flat_map(label => {
+    row = printed.first_where(cells => cells[0] == label) else panic("a class is missing")
     row[1..=drawn.width].map(cents_in)
   })
 

@@ -3,7 +3,7 @@ import unicode
 import ./figures { Figures }
 import ./grid { Grid }
 import ./money { Cents, DecimalPlaces, Unit }
-import ./sheet { Sheet }
+import ./sheet { Sheet, is_same_name }
 
 // What the first table's figures are written in.
 pub table Scale | words: Str {
@@ -35,6 +35,18 @@ spec fn is_label(label: Str, sheet: Sheet, row: Int) -> Bool {
   sheet.groups.firsts.get(row) is some(first)
     and sheet.group_names.get(first) is some(group)
     and label.bytes == on_one_line(group).bytes + " total".bytes
+}
+
+// Some row's label has the group's name in it, as the sheet spells it somewhere.
+spec fn Section.shows_group(self, sheet: Sheet, group: Str) -> Bool {
+  (any name in sheet.group_names { is_same_name(name, group) and @shows(name) })
+    or any name in sheet.classes { is_same_name(name, group) and @shows(name) }
+}
+
+spec fn Section.shows(self, name: Str) -> Bool {
+  any at in 1..@rows.size {
+    @rows[at].size > 0 and @rows[at][0].contains(on_one_line(name))
+  }
 }
 
 // What's written for a figure, counting from the row below the funds and from the first fund.
@@ -132,6 +144,12 @@ pub fn Report.of(sheet: Sheet, unit: Unit, scale: Scale) -> Report {
   }
 
   Report { sections: [published, moved], summary: summary_of(figures) }
+}
+
+pub proof fn every_group_is_shown(sheet: Sheet, unit: Unit, scale: Scale) {
+  claim every section in Report.of(sheet, unit, scale).sections {
+    every group in sheet.group_names { section.shows_group(sheet, group) }
+  }
 }
 
 // The fewest decimal places that show every figure exactly in thousands. The figures all get that

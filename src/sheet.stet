@@ -342,6 +342,8 @@ fn key_of(name: Str) -> Text {
 
 pub fn is_blank(name: Str) -> Bool { key_of(name).is_empty() }
 
+pub fn is_same_name(a: Str, b: Str) -> Bool { key_of(a) == key_of(b) }
+
 // A name's words without its punctuation, such as a colon, a "($)" or a footnote's mark.
 fn words_in(key: Str) -> List<Str> {
   parts = unicode.split_where(key, char => not (unicode.is_letter(char) or unicode.is_digit(char)))
