@@ -32,6 +32,7 @@
 10. A table prints no figures if a quoted cell has a line break, and begins or ends with a comma
     once the spaces and line breaks around its text are ignored.
 11. A table prints no figures if a class has the same name as the heading above the classes.
+12. Every group's name appears in both tables, and renaming a group changes no figure.
 
 ## Other rules
 - Among equally close roundings, the choice depends only on the amounts, the unit, the order of the

@@ -75,17 +75,21 @@ The time can grow with the square of the number of gifts: a column of 12,000 sma
 
 With `--unit 1000 --group-by Decade`, its first table is:
 
-    Class        Scholarships  Library   Total
-    1975               13,000   13,000  26,000
-    1976                4,000    2,000   6,000
-    1970s total        17,000   15,000  32,000
-    1980                3,000    2,000   5,000
-    Total              20,000   17,000  37,000
+    Class         Scholarships  Library   Total
+    1975                13,000   13,000  26,000
+    1976                 4,000    2,000   6,000
+    1970s total         17,000   15,000  32,000
+    1980 (1980s)         3,000    2,000   5,000
+    Total               20,000   17,000  37,000
 
 The column may be anywhere, and isn't printed. With it taken out, the rest is read and checked as
 above. Groups come in the order in which they first appear, and each one's classes are gathered in
 the file's order. Its subtotal follows them, under the group's name as first spelled, unless it has
 just one class. The table of moves has the same rows, and the summary counts the subtotals too.
+
+A class that's alone in its group has the group's name after its own, in parentheses, so a
+misspelled group shows up as `1974 (1970's)`. If the two names compare as the same, as with a class
+"Friends" in a group "FRIENDS", just the class's is printed.
 
 The heading and the groups' names are compared without their case or spacing. Just one column has to
 have the heading, and every class needs a group, so a blank doesn't mean "as above". A group is

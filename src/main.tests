@@ -508,21 +508,21 @@ test "subtotals are in thousands too" with scenarios {
   stdout = """
     Gifts in thousands of dollars, rounded to multiples of $1,000
 
-    Class        Scholarships  Library  Total
-    1975                   13       13     26
-    1976                    4        2      6
-    1970s total            17       15     32
-    1980                    3        2      5
-    Total                  20       17     37
+    Class         Scholarships  Library  Total
+    1975                    13       13     26
+    1976                     4        2      6
+    1970s total             17       15     32
+    1980 (1980s)             3        2      5
+    Total                   20       17     37
 
     How far each figure moved, in dollars (rounded minus exact)
 
-    Class        Scholarships  Library    Total
-    1975               +10.00  +330.00  +340.00
-    1976               +90.00   -20.00   +70.00
-    1970s total       +100.00  +310.00  +410.00
-    1980                 0.00   +50.00   +50.00
-    Total             +100.00  +360.00  +460.00
+    Class         Scholarships  Library    Total
+    1975                +10.00  +330.00  +340.00
+    1976                +90.00   -20.00   +70.00
+    1970s total        +100.00  +310.00  +410.00
+    1980 (1980s)          0.00   +50.00   +50.00
+    Total              +100.00  +360.00  +460.00
 
     The figures moved $2,700.00 in all, and the largest move was $460.00.
 

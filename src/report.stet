@@ -28,9 +28,19 @@ spec fn Section.has_labels(self, sheet: Sheet, order: [Int]) -> Bool {
     and every at, row in order { is_label(@rows[at + 1][0], sheet, row) }
 }
 
-// A class goes by its name, and a subtotal by its group's, as the group's first class spells it.
+// A class goes by its name, and a subtotal by its group's, as the group's first class spells it. A
+// group that has no subtotal is named beside its one class, unless that would say the same twice.
 spec fn is_label(label: Str, sheet: Sheet, row: Int) -> Bool {
-  if sheet.classes.get(row) is some(class) { return label == on_one_line(class) }
+  if sheet.classes.get(row) is some(class) {
+    is_alone = sheet.groups.outline.subtotal_of[row] is none
+    if is_alone and sheet.group_names.get(row) is some(group) and not is_same_name(class, group) {
+      return label.bytes
+        == on_one_line(class).bytes + " (".bytes + on_one_line(group).bytes + ")".bytes
+    }
+
+    return label == on_one_line(class)
+  }
+
   if row == sheet.groups.outline.total_row() { return label == "Total" }
   sheet.groups.firsts.get(row) is some(first)
     and sheet.group_names.get(first) is some(group)
@@ -211,9 +221,19 @@ fn label_of(sheet: Sheet, row: Int) -> Text {
   claim never panics
   claim is_label(result, sheet, row)
 
-  if row < sheet.classes.size { return on_one_line(sheet.classes[row]) }
+  if row < sheet.classes.size { return label_of_class(sheet, row) }
   if row == sheet.groups.outline.total_row() { return "Total" }
   "{on_one_line(sheet.group_names[sheet.groups.firsts[row]])} total"
+}
+
+fn label_of_class(sheet: Sheet, row: Int) -> Text {
+  proved require 0 <= row < sheet.classes.size
+
+  class = sheet.classes[row]
+  group = sheet.group_names.get(row) else return on_one_line(class)
+  has_subtotal = sheet.groups.outline.subtotal_of[row] is not none
+  if has_subtotal or is_same_name(class, group) { return on_one_line(class) }
+  "{on_one_line(class)} ({on_one_line(group)})"
 }
 
 const line_breaks = ascii_set("\n\r")

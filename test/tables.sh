@@ -24,12 +24,19 @@ make_table() {
 }
 
 # Checks the report in the file $3 against the table of $1 funds in the file $2. A row goes by its
-# label, which for a subtotal is its group's name. A rounded figure of 1 stands for $scale dollars.
+# class's name, or for a subtotal its group's. A rounded figure of 1 stands for $scale dollars.
 check_report() {
   awk -v funds="$1" -v unit=100000 -v scale="$scale" '
     function cents(text) { gsub(/[,+]/, "", text); return sprintf("%.0f", text * 100) + 0 }
     function refuse(why) { print why " in row " row ", column " column; exit 1 }
     function add_gift(row) { exact[row, column] += gift; exact[row, funds + 1] += gift }
+    function label_of(row) {
+      if (row ~ /^G/) return row " total"
+      if ((row in group_of) && group_of[row] ~ /^G/ && size[group_of[row]] == 1) {
+        return row " (" group_of[row] ")"
+      }
+      return row
+    }
     FNR == NR {
       if (FNR == 1) next
       group = split($0, cells, ",") > funds + 1 ? cells[funds + 2] : "alone " FNR
@@ -44,7 +51,7 @@ check_report() {
       next
     }
     /^([CG][0-9]+|Total) / {
-      labels[++lines] = $1
+      labels[++lines] = substr($0, 1, index($0, "  ") - 1)
       for (column = 1; column <= funds + 1; column++) {
         amount = cents($(NF - funds - 1 + column))
         if (is_second_table) moved[$1, column] = amount
@@ -62,7 +69,8 @@ check_report() {
       if (lines != 2 * rows) refuse("a line is missing or extra")
       for (at = 1; at <= rows; at++) for (column = 1; column <= funds + 1; column++) {
         row = order[at]
-        if (labels[at] != row || labels[rows + at] != row) refuse("the wrong label")
+        label = label_of(row)
+        if (labels[at] != label || labels[rows + at] != label) refuse("the wrong label")
         figure = rounded[row, column]
         move = moved[row, column]
         if (figure % unit != 0) refuse("not a multiple")
