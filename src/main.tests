@@ -377,6 +377,48 @@ test "a group's wrapped name is printed on one line" with scenarios {
   })
 }
 
+test "right-to-left names are kept in their own columns" with scenarios {
+  (grants, book) = ("\u{5de}\u{5dc}\u{5d2}\u{5d5}\u{5ea}", "\u{5e1}\u{5e4}\u{5e8}")
+  alumni = "\u{5d1}\u{5d5}\u{5d2}\u{5e8}\u{5d9}\u{5dd}"
+  class = "\u{5de}\u{5d7}\u{5d6}\u{5d5}\u{5e8}"
+  friends = "\u{623}\u{635}\u{62f}\u{642}\u{627}\u{621}"
+  table = """
+    Group,Class,{grants},{book}
+    {alumni},1975,3100,4200
+    {alumni},{class}\u{200f},12900,1050
+    Other,{friends},2200,
+
+    """
+
+  // Each | stands for a left-to-right mark.
+  stdout = """
+    Gifts in dollars, rounded to multiples of $1,000
+
+    Class            |{grants}|    |{book}|   Total
+    1975             3,000  4,000   7,000
+    |{class}|           13,000  1,000  14,000
+    |{alumni} total|    16,000  5,000  21,000
+    |{friends} (Other)|   2,000      0   2,000
+    Total           18,000  5,000  23,000
+
+    How far each figure moved, in dollars (rounded minus exact)
+
+    Class             |{grants}|      |{book}|    Total
+    1975            -100.00  -200.00  -300.00
+    |{class}|           +100.00   -50.00   +50.00
+    |{alumni} total|       0.00  -250.00  -250.00
+    |{friends} (Other)|  -200.00     0.00  -200.00
+    Total           -200.00  -250.00  -450.00
+
+    The figures moved $2,600.00 in all, and the largest move was $450.00.
+
+    """
+  with_tool(() => {
+    expect run_command("--unit 1000 --group-by Group", input: table)
+      == CommandResult { stdout: stdout.replace("|", "\u{200e}") }
+  })
+}
+
 test "a mistake in the groups exits with 1, and gives its line" with scenarios {
   with_tool(() => {
     command = "--unit 1000 --group-by Decade"
