@@ -1,5 +1,6 @@
-// Ways to write an amount, for tests. They call none of the program's code, nor std's formatting of
-// decimals and commas.
+// Ways to write an amount, and characters to put in a name, for tests. They call none of the
+// program's code, nor std's formatting of decimals and commas.
+import unicode
 
 pub type Places = Int where 0 <= it <= 2
 pub type Padding = Int where 0 <= it <= 2
@@ -36,4 +37,15 @@ pub fn as_thousands(amount: i128, least_places: Int = 0) -> Text {
   sign = if amount < 0 { "-" } else { "" }
   whole = Style { least_places: 0 }.write(amount.abs() / 100_000 * 100)
   if fraction.is_empty() { "{sign}{whole}" } else { "{sign}{whole}.{fraction}" }
+}
+
+// Every character in a Unicode category or with a Unicode property, such as "Zs".
+pub fn characters(property: Str) -> List<Char> {
+  ranges = unicode.property_ranges(property) else panic("Unicode has that property")
+  var found = List<Char>()
+  for range in ranges.chunks(2) {
+    for code in range[0]..=range[1] { found.push(Char.of(u32(code)) else panic("a character")) }
+  }
+
+  found
 }

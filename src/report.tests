@@ -1,3 +1,5 @@
+import ./helpers { characters }
+
 fn report_on(csv_text: Str, unit: Unit, scale: Scale = :dollars) -> Report {
   Report.of(sheet.read(csv_text), unit, scale)
 }
@@ -162,6 +164,59 @@ test "any gap with a line break is one space wherever a name is printed, and not
 test "a name can't break the layout or control the terminal" {
   lines = report_on("Class,\"A\tB\"\n\u{1b}[2J,1\n", 100).text().lines().map(line => copy line)
   expect lines[2..4] == ["Class  A\u{fffd}B  Total", "\u{fffd}[2J     1      1"]
+}
+
+// Puts the text in every kind of heading and label. Each table has to be as the library lays it
+// out, which is with no direction marks, but for those around the names if `is_marked`.
+fn check_marks(text: Str, is_marked: Bool) {
+  inner = text.replace("\"", "\"\"")
+  table = """
+    Group,"<<{inner}>>","<<{inner}1>>","<<{inner}2>>",Arts
+    "<<{inner}",1975,1000000000,2,3
+    "<<{inner}","<<{inner}3>>",4,5,6
+    "{inner}4",<<1980,7,8,9
+    """
+  report = Report.of(sheet.read(table, "Group"), 100, :dollars)
+  mark = if is_marked { "\u{200e}" } else { "" }
+  var expected = ""
+  for section in report.sections {
+    var lines = unicode.format_table(section.rows, [:left, :right, :right, :right, :right])
+    for ending in [">>", " total", "4)"] { lines = lines.replace(ending, "{ending}{mark}") }
+    expected.add("{section.title}\n\n{lines.replace("<<", "{mark}<<")}\n")
+  }
+
+  expect report.text() == "{expected}{report.summary}\n"
+}
+
+test "a letter or digit of a right-to-left script puts marks around any heading or label" {
+  script = each("Hebrew", "Arabic", "Syriac", "Thaana", "Nko", "Mandaic", "Adlam", "Phoenician")
+  for char in characters(script) {
+    if unicode.is_letter(char) or unicode.is_digit(char) { check_marks("{char}", true) }
+  }
+}
+
+test "the marks start and stop at the ends of each right-to-left range" {
+  (first, last) =
+    each((0x590, 0x8ff), (0xfb1d, 0xfdff), (0xfe70, 0xfefc), (0x10800, 0x10fff), (0x1e800, 0x1efff))
+  for code in [first - 1, first, last, last + 1] {
+    check_marks("{Char.of(u32(code)) else panic("a character")}", first <= code <= last)
+  }
+}
+
+test "the file's own marks and controls neither bring marks nor disturb them" {
+  for char in characters("Cc") + characters("Z") + characters("Cf") {
+    is_in_range = char is '\u{590}'..='\u{8ff}'
+
+    // That one is a mark, and isn't printed.
+    check_marks("{char}", is_in_range and char != '\u{61c}')
+    check_marks("{char}\u{5d0}{char}", true)
+  }
+}
+
+test "a name takes the same width with marks and without" {
+  name = each("Café", "e\u{301}", "図書館", "👩\u{200d}🎓", "❤\u{fe0f}", "❤\u{200e}\u{fe0f}", "🇮🇱")
+  check_marks(name, false)
+  check_marks("\u{5d0}\u{5b8}{name}", true)
 }
 
 test "the names play no part in settling a tie" {

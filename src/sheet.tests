@@ -1,5 +1,4 @@
-import unicode
-import ./helpers { Style }
+import ./helpers { Style, characters }
 
 fn refusal(text: Str, group_by: Str? = none) -> Text {
   _ = read(text, group_by) catch e { return "{e}" }
@@ -105,17 +104,6 @@ fn verdict_on(names: [Text]) -> Text {
   }
 
   "{as_classes}, and {as_funds}"
-}
-
-// Every character in a Unicode category or with a Unicode property, such as "Zs".
-fn characters(property: Str) -> List<Char> {
-  ranges = unicode.property_ranges(property) else panic("Unicode has that property")
-  var found = List<Char>()
-  for range in ranges.chunks(2) {
-    for code in range[0]..=range[1] { found.push(Char.of(u32(code)) else panic("a character")) }
-  }
-
-  found
 }
 
 test "no invisible character makes a name, or makes it another name" {
