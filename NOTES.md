@@ -33,6 +33,7 @@
     once the spaces and line breaks around its text are ignored.
 11. A table prints no figures if a class has the same name as the heading above the classes.
 12. Every group's name appears in both tables, and renaming a group changes no figure.
+13. Each figure is shown under its own heading, even in a viewer that reorders right-to-left text.
 
 ## Other rules
 - Among equally close roundings, the choice depends only on the amounts, the unit, the order of the
@@ -69,6 +70,7 @@
   unit.
 - In both tables, each run of line feeds and carriage returns in a name is printed as one space,
   together with any plain spaces beside it. Any other control character, even a tab, is printed as
-  U+FFFD, and a direction mark is left out.
+  U+FFFD, and a direction mark is left out. So the Arabic mark U+061C doesn't make a name count as
+  right-to-left.
 - A bad table prints its first mistake, and no figures. A file that isn't UTF-8 is refused as a
   whole, before any other mistake is looked for.

@@ -119,6 +119,14 @@ With a unit that's a multiple of $1,000, every figure is a whole number. A unit 
 a figure that isn't. It's never cut or rounded again, so 12,500 is printed as `12.5`, and the rest
 of that table gets as many decimal places.
 
+## Right-to-left names
+
+Some viewers reorder Hebrew, Arabic and other right-to-left text, along with what's beside it. To
+keep each figure under its own heading, both tables have an invisible left-to-right mark (U+200E)
+just before and just after each whole heading or label that's printed with a character in
+U+0590–08FF, FB1D–FDFF, FE70–FEFC, 10800–10FFF or 1E800–1EFFF. The marks take no width, and the
+padding goes outside them. The file's own direction marks are left out.
+
 ## How it works
 
 Each figure starts on its nearest multiple, and the grand total stays there. While a row, a column

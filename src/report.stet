@@ -1,7 +1,7 @@
 // Lays out the rounded table, and a second table of how far each figure moved.
-import unicode
 import ./figures { Figures }
 import ./grid { Grid }
+import ./layout
 import ./money { Cents, DecimalPlaces, Unit }
 import ./sheet { Sheet, is_same_name }
 
@@ -261,9 +261,7 @@ pub fn Report.text(self) -> Text {
 
   var text = ""
   for section in @sections {
-    var alignments = List.filled(section.rows[0].size, unicode.Align.right)
-    alignments[0] = :left
-    text.add("{section.title}\n\n{unicode.format_table(section.rows, alignments)}\n")
+    text.add("{section.title}\n\n{layout.aligned(section.rows)}\n")
   }
 
   "{text}{@summary}\n"

@@ -1,3 +1,4 @@
+import unicode
 import ./helpers { characters }
 
 fn report_on(csv_text: Str, unit: Unit, scale: Scale = :dollars) -> Report {
