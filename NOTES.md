@@ -1,11 +1,5 @@
 # Notes
 
-## Open questions
-- What should `--in-thousands` do with a figure that isn't a whole number of thousands, such as
-  $12,500 under `--unit 500`? The ticket asks for whole numbers, but 12 or 13 would break rules 1, 2
-  and 5, and a refusal would leave a valid table without its rounding. So for now it's printed
-  exactly, as `12.5`. This can't happen if the unit is a multiple of $1,000.
-
 ## What must always hold
 1. Every printed row and column adds up to its printed total, and the totals add up to the grand
    total. Each subtotal is the sum of its own classes' printed figures, and the Total row counts
@@ -61,7 +55,6 @@
   letters and digits.
 - A negative amount is accepted, and is rounded by the same rules.
 - An amount that may mean something else is refused: `12,50`, `60.000`, `1.23E+11` or `(40)`.
-- A comma outside quotes always ends a cell. So `1,050` is two gifts, if the row has room for two.
 - An amount or a unit has to fit in 64 bits of cents, which is about 92 quadrillion dollars.
 - In dollars, the rounded figures are printed with cents only if the unit isn't a whole number of
   dollars.

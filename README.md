@@ -57,6 +57,10 @@ A ditto mark (`"`) doesn't mean "as above", and two of them would turn the rows 
 cell. So a quoted cell is refused if it has a line break, and begins or ends with a comma, apart
 from any spaces and line breaks. Other wrapped names are accepted, even with commas inside.
 
+Any other column or row of numbers, such as years, donor counts or account numbers, is counted as
+gifts, so leave it out. A comma outside quotes always ends a cell, so an unquoted `12,400` is two
+cells, and is read as $12 and $400 if the row has room for both.
+
 It exits with 1 for a mistake in the table, 2 for a bad option or a file that can't be read, and 3
 if the output can't be written. If its output's reader goes away, as `head` does, it exits with 141.
 
