@@ -15,7 +15,9 @@ pub fn aligned(rows: [List<Text>]) -> Text {
 
   printed = rows.map(row => row.map(text => Cell.of(text)))
   var widths = List<Size>()
-  for row in printed {
+  for at, row in printed {
+    invariant every above in 0..at { printed[above].size <= widths.size }
+
     widths.grow_to(row.size, 0)
     for column, cell in row { widths[column] = max(widths[column], cell.width) }
   }

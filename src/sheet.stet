@@ -194,6 +194,9 @@ pub fn read(text: Str, group_by: Str? = none) -> Sheet {
   while next_row(edit reader) is some(whole_row) {
     invariant amounts.size == classes.size, is_plain(reader)
     invariant classes.size < rows.size, rows_in(reader.remaining()) == rows[classes.size + 1..]
+    invariant if keeps_rows_apart(reader.remaining()) {
+      keeps_rows_apart(csv.without_bom(strict, true))
+    }
 
     // Each class so far is the one on its own row of the file.
     invariant every at, class in classes {
@@ -241,10 +244,14 @@ fn next_row(edit reader: csv.Reader) -> Row? {
   }
 
   claim if succeeds { unread(reader) <= unread(old reader) }
+  claim if succeeds and keeps_rows_apart(reader.remaining()) {
+    keeps_rows_apart((old reader).remaining())
+  }
 
   loop {
     invariant unread(reader) <= unread(old reader), is_plain(reader)
     invariant rows_in(reader.remaining()) == rows_in((old reader).remaining())
+    invariant if keeps_rows_apart(reader.remaining()) { keeps_rows_apart((old reader).remaining()) }
 
     spec records = csv.table_of(reader.remaining(), ',')
     has_row = reader.next() catch e {
@@ -263,6 +270,7 @@ fn next_row(edit reader: csv.Reader) -> Row? {
     prove records[0].size == cells.size
     prove every at in 0..cells.size { trimmed(records[0][at]) == cells[at].bytes }
     prove records[0].map(trimmed) == bytes_of(cells)
+    prove every at in 0..cells.size { not runs_over_rows(records[0][at]) }
     if cells.any(cell => not cell.is_empty()) { return Row { line: reader.line, cells } }
   }
 }
