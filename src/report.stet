@@ -5,6 +5,8 @@ import ./layout
 import ./money { Cents, DecimalPlaces, Unit }
 import ./sheet { Sheet, is_same_name }
 
+part proofs/report
+
 // What the first table's figures are written in.
 pub table Scale | words: Str {
   dollars       | "dollars"
@@ -47,16 +49,15 @@ spec fn is_label(label: Str, sheet: Sheet, row: Int) -> Bool {
     and label.bytes == on_one_line(group).bytes + " total".bytes
 }
 
-// Some row's label has the group's name in it, as the sheet spells it somewhere.
-spec fn Section.shows_group(self, sheet: Sheet, group: Str) -> Bool {
-  (any name in sheet.group_names { is_same_name(name, group) and @shows(name) })
-    or any name in sheet.classes { is_same_name(name, group) and @shows(name) }
+// Some row's label has the name of the class's group in it, as the sheet spells it somewhere.
+spec fn Section.shows_group_of(self, sheet: Sheet, class: Int) -> Bool {
+  group = sheet.group_names.get(class) else return false
+  (any name in sheet.group_names { is_same_name(name, group) and @shows(on_one_line(name)) })
+    or any name in sheet.classes { is_same_name(name, group) and @shows(on_one_line(name)) }
 }
 
-spec fn Section.shows(self, name: Str) -> Bool {
-  any at in 1..@rows.size {
-    @rows[at].size > 0 and @rows[at][0].contains(on_one_line(name))
-  }
+spec fn Section.shows(self, text: [u8]) -> Bool {
+  any at in 1..@rows.size { @rows[at].size > 0 and @rows[at][0].bytes.contains(text) }
 }
 
 // What's written for a figure, counting from the row below the funds and from the first fund.
@@ -158,7 +159,13 @@ pub fn Report.of(sheet: Sheet, unit: Unit, scale: Scale) -> Report {
 
 pub proof fn every_group_is_shown(sheet: Sheet, unit: Unit, scale: Scale) {
   claim every section in Report.of(sheet, unit, scale).sections {
-    every group in sheet.group_names { section.shows_group(sheet, group) }
+    every class in 0..sheet.group_names.size { section.shows_group_of(sheet, class) }
+  }
+
+  prove every section in Report.of(sheet, unit, scale).sections {
+    every class in 0..sheet.group_names.size { section.shows_group_of(sheet, class) }
+  } by {
+    some_label_shows_group(section, sheet, sheet.groups.row_order(), class)
   }
 }
 

@@ -21,6 +21,7 @@ pub type Sheet {
   claim @groups.outline.class_count() == @classes.size
   claim @group_names.size == if @group_column is none { 0 } else { @classes.size }
   claim if @group_column is none { @groups.are_separate() }
+  claim if @group_column is not none { @groups.are_by(@group_names.map(name => key_of(name))) }
 
 pub data Problem { line: Int?, message: Text }
 
