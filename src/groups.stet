@@ -55,6 +55,7 @@ pub fn Groups.by(keys: [Text]) -> Groups {
   claim never panics
   claim terminates
   claim result.are_by(keys)
+  claim identical(result, Groups.from_firsts(first_appearances(keys)))
 
   firsts = first_appearances(keys)
 
@@ -63,12 +64,18 @@ pub fn Groups.by(keys: [Text]) -> Groups {
     every b in 0..keys.size { (firsts[a] == firsts[b]) == (keys[a] == keys[b]) }
   }
 
+  Groups.from_firsts(firsts)
+}
+
+inline fn Groups.from_firsts(firsts: [Int]) -> Groups {
+  proved require every class, first in firsts { 0 <= first <= class and firsts[first] == first }
+
   // A group gets its subtotal when its second class turns up.
-  var subtotaled = List<Int>(), subtotal_by_first = List.filled<Int?>(keys.size, none)
+  var subtotaled = List<Int>(), subtotal_by_first = List.filled<Int?>(firsts.size, none)
   for class, first in firsts {
     // The two lists are each other's inverse.
     invariant every subtotal, group in subtotaled {
-      0 <= group < keys.size and firsts[group] == group and subtotal_by_first[group] == subtotal
+      0 <= group < firsts.size and firsts[group] == group and subtotal_by_first[group] == subtotal
     }
 
     invariant every group, item in subtotal_by_first {
@@ -90,6 +97,18 @@ pub fn Groups.by(keys: [Text]) -> Groups {
 
   subtotal_of = firsts.map(first => subtotal_by_first[first])
   Groups { outline: Outline(subtotaled.size, subtotal_of), firsts: firsts + subtotaled }
+}
+
+// The keys matter only for which of them are equal, so renaming a group can't change a figure.
+pub proof fn renaming_changes_nothing(keys: [Text], renamed: [Text]) {
+  require keys.size == renamed.size
+  require every a in 0..keys.size {
+    every b in 0..keys.size { (keys[a] == keys[b]) == (renamed[a] == renamed[b]) }
+  }
+
+  claim identical(Groups.by(keys), Groups.by(renamed))
+
+  prove first_appearances(keys) == first_appearances(renamed)
 }
 
 fn first_appearances(keys: [Text]) -> List<Int> {

@@ -229,3 +229,20 @@ test "the names play no part in settling a tie" {
   ).sections[0].rows
   expect rows[1..3] == [[upper, "0", "10", "10"], [lower, "10", "0", "10"]]
 }
+
+type GroupNumber = Int where 0 <= it <= 3
+
+// Both tables' figures, for classes that each have a group and two gifts. The gifts are in halves
+// of the unit, so that there are many ties.
+fn figures_in_groups(classes: [(GroupNumber, u8, u8)], names: [Str]) -> List<List<Text>> {
+  var table = "Group,Class,A,B\n"
+  for at, (group, a, b) in classes { table.add("{names[group]},C{at},{a},{b}\n") }
+  report = Report.of(sheet.read(table, "Group"), 200, :dollars)
+  report.sections.flat_map(section => section.rows.map(row => copy row[1..]))
+}
+
+test "renaming the groups changes no figure" (classes: [(GroupNumber, u8, u8); 7]) {
+  renamed =
+    each(["z", "y", "x", "w"], ["C3", "c2", "C1", "C0"], ["\u{5d0}", "b", "Class", "1970's"])
+  expect figures_in_groups(classes, renamed) == figures_in_groups(classes, ["a", "b", "c", "d"])
+}

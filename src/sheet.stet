@@ -140,6 +140,7 @@ pub fn read(text: Str, group_by: Str? = none) -> Sheet {
   claim if succeeds and group_by is some(heading) {
     is_headed(file_rows[0], result.group_column, heading)
       and result.groups.are_by(result.group_names.map(name => key_of(name)))
+      and identical(result.groups, Groups.by(result.group_names.map(name => key_of(name))))
   }
 
   // No row is lost inside another's cell, in any column.
