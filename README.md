@@ -143,9 +143,9 @@ is in src/lines.stet, the method is in src/balance.stet, and the lemmas are in s
 These hold for every table and every unit, with groups or without, in dollars or in thousands.
 
 They cover the work from the file's cells to the report's cells. The first and last steps are only
-tested: dropping the spaces around quoted cells, and turning the report into lines of aligned text.
-So is the handling of names: finding their words, telling whether two are the same, and putting a
-wrapped one on one line.
+tested: dropping the spaces around quoted cells, and turning the report into lines of aligned text,
+with its direction marks. So is the handling of names: finding their words, telling whether two are
+the same, and putting a wrapped one on one line.
 
 **Reading**
 - An amount is read as exactly the cents that it spells. It's refused if, and only if, it's
@@ -157,6 +157,8 @@ wrapped one on one line.
   The column of groups doesn't count.
 - It's also refused if a class, a group or a fund has the word "total", "totals", "subtotal" or
   "subtotals" in its name, unless it's a fund whose last word is "Fund".
+- So is a table with a cell that has a line break, and a comma at either end of its text.
+- So is a table with a class that has the same name as the heading above the classes.
 
 **Grouping**
 - Each group of two or more classes has one subtotal, which counts all of its classes and no others.
@@ -175,14 +177,15 @@ wrapped one on one line.
 - No other table that keeps those rules moves the figures less in all, counting entries, subtotals
   and totals alike.
 - The figures depend only on the amounts, their order, the unit and the groups, so renaming a class
-  or a fund changes no figure. Renaming a group changes none either, but that isn't proved.
+  or a fund changes no figure. Nor does renaming a group, so long as the same classes are together.
 
 **Reporting**
 - Each move is the rounded figure less the true one. The summary gives the sum of the moves' sizes,
   and the largest of them.
 - Each cell of the two tables shows its figure or its move to the cent, beside the right class or
   subtotal and under the right fund. A subtotal is labeled with its own group's name, as first
-  spelled.
+  spelled, and a class that's alone in its group with both their names, unless they're the same. So
+  every group's name is in both tables.
 - `--in-thousands` changes no rounded figure, no move and nothing in the summary. A cell of the
   first table, read as thousands, is exactly the figure that it would show in dollars. If the unit
   is a multiple of $1,000, it's a whole number.
@@ -214,4 +217,4 @@ separately, and that memory and time don't run out. They assume nothing about th
 
 The tests also follow drawn tables from their CSV to the printed report. They compare the rounding
 with trying every possibility on small tables, and with a library's flow solver on larger ones that
-have no groups.
+have no groups. They check where the direction marks go, but not how a viewer then shows the line.
