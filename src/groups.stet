@@ -107,8 +107,6 @@ pub proof fn renaming_changes_nothing(keys: [Text], renamed: [Text]) {
   }
 
   claim identical(Groups.by(keys), Groups.by(renamed))
-
-  prove first_appearances(keys) == first_appearances(renamed)
 }
 
 fn first_appearances(keys: [Text]) -> List<Int> {

@@ -31,13 +31,10 @@ proof fn every_row_is_listed(order: [Int], count: Int, row: Int) {
   claim order.has(row)
 
   prove range_list(0, count)[row] == row
-  prove order[..count].has(row)
 }
 
 proof fn label_shows(section: Section, at: Int, text: [u8], offset: Int) {
   require 1 <= at < section.rows.size, section.rows[at].size > 0
   require 0 <= offset, appears_at(section.rows[at][0].bytes, text, offset)
   claim section.shows(text)
-
-  prove section.rows[at][0].bytes.contains(text)
 }
