@@ -208,7 +208,7 @@ test "the file's own marks and controls neither bring marks nor disturb them" {
   for char in characters("Cc") + characters("Z") + characters("Cf") {
     is_in_range = char is '\u{590}'..='\u{8ff}'
 
-    // That one is a mark, and isn't printed.
+    // That mark isn't printed.
     check_marks("{char}", is_in_range and char != '\u{61c}')
     check_marks("{char}\u{5d0}{char}", true)
   }

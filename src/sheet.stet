@@ -143,7 +143,7 @@ pub fn read(text: Str, group_by: Str? = none) -> Sheet {
       and identical(result.groups, Groups.by(result.group_names.map(name => key_of(name))))
   }
 
-  // No row is lost inside another's cell, in any column.
+  // No row is lost between two ditto marks, in any column.
   claim if succeeds { keeps_rows_apart(file) }
 
   // No class's gifts are taken for the names of the funds.
