@@ -13,7 +13,9 @@
 5. Not a cent is lost or misread: an amount is read exactly or refused, and each printed figure,
    less the move that's printed for it, is the true value. Gathering the groups never loses, repeats
    or mislabels a gift.
-6. The same table and options give the same answer on every run.
+6. The same table and options give the same answer on every run. Among equally close roundings, the
+   choice depends only on the amounts, the unit, the order of the rows and columns, and which
+   classes are grouped together.
 7. A table prints no figures if a class, a group or a fund has the word "total", "totals",
    "subtotal" or "subtotals" in its name, except for a fund whose last word is "Fund". No table is
    refused by its sums.
@@ -23,47 +25,46 @@
 9. `--in-thousands` never changes which way a figure is rounded, and the first table's title always
    says whether its figures are in dollars or in thousands. The moves and the summary are always in
    dollars and cents.
-10. A table prints no figures if a quoted cell has a line break, and begins or ends with a comma
-    once the spaces and line breaks around its text are ignored.
+10. A table prints no figures if a quoted cell, even a heading, has a line feed or a carriage
+    return, and begins or ends with a comma once the spaces and line breaks around its text are
+    ignored.
 11. A table prints no figures if a class has the same name as the heading above the classes.
 12. Every group's name appears in both tables, and renaming a group changes no figure.
 13. Each figure is shown under its own heading, even in a viewer that reorders right-to-left text.
 
 ## Other rules
-- Among equally close roundings, the choice depends only on the amounts, the unit, the order of the
-  rows and columns, and which classes are grouped together.
-- A table needs at least one class and one fund, and each row needs a cell for every fund. Blank
-  rows are skipped, and spaces around a cell are ignored. Outside a cell's quotes, only plain spaces
+
+### Reading
+- A table needs at least one class and one fund. Spaces around a cell are ignored, and a row is
+  skipped if every cell is blank, including its group. Outside a cell's quotes, only plain spaces
   and tabs are allowed.
-- Rule 10 covers the headings too, and a line break there is a line feed or a carriage return. If
-  the same row isn't valid CSV, as when a quote is never closed, that's reported instead.
-- A first row that could be a class is reported before any mistake in the funds' names. But a first
-  row of just one cell is told that it needs commas, even if it has a digit.
-- Each class and each fund needs a name of its own. Names are compared without their case or any
-  invisible characters, and any run of spaces, line breaks or control characters counts as one
-  space.
-- The heading in `--group-by` and the groups' names are compared in the same way, so a heading or a
-  group with only spaces and invisible characters is blank. A group may have the same name as a
-  class, but a class may appear only once in the whole table.
-- With `--group-by`, each row needs a cell for every heading, and is skipped as blank only if its
-  group is blank too. A row that ends before its group or its class is told how many cells it needs.
-  Any other row of the wrong length is told how many amounts it needs.
-- A missing or repeated column of groups is reported before the first row's other mistakes. In a
-  row, the group is checked before the class.
-- "Sum", "All classes" and "All funds" are refused as names for totals too, but only as whole names.
-  In any name for totals, case, punctuation and invisible characters don't count: a word is a run of
-  letters and digits.
-- A negative amount is accepted, and is rounded by the same rules.
+- Each row needs a cell for every heading. A row that ends before its group or its class is told how
+  many cells it needs. Any other row of the wrong length is told how many amounts it needs.
 - An amount that may mean something else is refused: `12,50`, `60.000`, `1.23E+11` or `(40)`.
 - An amount or a unit has to fit in 64 bits of cents, which is about 92 quadrillion dollars.
+- A bad table is told only its first mistake. A file that isn't UTF-8 is refused as a whole. Any
+  other is checked a row at a time, from the top, in this order:
+  - Every row has to be valid CSV, with its quotes closed, and then has to keep rule 10.
+  - The first row is then checked for a missing or repeated column of groups, for having no funds
+    (it's told that it needs commas), for rule 8, and last for mistakes in the funds' names.
+  - A later row is then checked for mistakes in its group, for mistakes in its class's name, for
+    rule 11, and last for mistakes in its amounts.
+
+### Names
+- The names of classes, funds and groups, and the heading in `--group-by`, are all compared without
+  their case or any invisible characters, and any run of spaces, line breaks or control characters
+  counts as one space. A name that has nothing else in it is blank.
+- Each class and each fund needs a name of its own. A class may appear only once in the whole table,
+  whatever its group, but a group may have the same name as a class.
+- "Sum", "All classes" and "All funds" are refused as names for totals too, but only as whole names.
+  In any name for totals, punctuation doesn't count either: a word is a run of letters and digits.
+
+### Printing
 - In dollars, the rounded figures are printed with cents only if the unit isn't a whole number of
   dollars.
-- In thousands, they all have the same number of decimal places: the fewest that show every one of
-  them exactly. So a table whose rounded figures are all whole thousands has none, whatever the
-  unit.
+- In thousands, they have the fewest decimal places that show every one of them exactly. So a table
+  whose rounded figures are all whole thousands has none, whatever the unit.
 - In both tables, each run of line feeds and carriage returns in a name is printed as one space,
   together with any plain spaces beside it. Any other control character, even a tab, is printed as
   U+FFFD, and a direction mark is left out. So the Arabic mark U+061C doesn't make a name count as
   right-to-left.
-- A bad table prints its first mistake, and no figures. A file that isn't UTF-8 is refused as a
-  whole, before any other mistake is looked for.
