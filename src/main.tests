@@ -471,6 +471,9 @@ test "a blank heading exits with 2, even if a column has one" with scenarios {
       expect run_command("-u 1 --group-by '{heading}'", input: ",Class,A\n70s,1975,1\n")
         == refused(2, "--group-by can't be blank")
     }
+
+    expect run_command("--unit 1000 --group-by ' '", input: ",Class,Library\n1970s,1975,1000\n")
+      == refused(2, "--group-by can't be blank")
   })
 }
 
@@ -653,6 +656,132 @@ test "--in-thousands still needs a unit, and takes no value" with scenarios {
     expect no_unit.exit_code == 2 and no_unit.stdout == "" and no_unit.stderr.contains("--unit")
     with_value = run_command("-u 1000 --in-thousands=yes gifts.csv")
     expect with_value.exit_code == 2 and with_value.stdout == ""
+  })
+}
+
+test "half a thousand gives every figure a decimal place" with scenarios {
+  table = "Class,Library,Arts\n1975,12400,3090\n1976,-480,\n"
+  stdout = """
+    Gifts in thousands of dollars, rounded to multiples of $500
+
+    Class  Library  Arts  Total
+    1975      12.5   3.0   15.5
+    1976      -0.5   0.0   -0.5
+    Total     12.0   3.0   15.0
+
+    How far each figure moved, in dollars (rounded minus exact)
+
+    Class  Library    Arts   Total
+    1975   +100.00  -90.00  +10.00
+    1976    -20.00    0.00  -20.00
+    Total   +80.00  -90.00  -10.00
+
+    The figures moved $420.00 in all, and the largest move was $100.00.
+
+    """
+  with_tool(() => {
+    expect run_command("--unit 500 --in-thousands", input: table) == CommandResult { stdout }
+  })
+}
+
+test "a quarter of a thousand gives two decimal places, to subtotals too" with scenarios {
+  table = "Decade,Class,Library,Arts\n1970s,1975,1210,2960\n1970s,1976,4380,530\n"
+  stdout = """
+    Gifts in thousands of dollars, rounded to multiples of $250
+
+    Class        Library  Arts  Total
+    1975            1.25  3.00   4.25
+    1976            4.25  0.50   4.75
+    1970s total     5.50  3.50   9.00
+    Total           5.50  3.50   9.00
+
+    How far each figure moved, in dollars (rounded minus exact)
+
+    Class        Library    Arts    Total
+    1975          +40.00  +40.00   +80.00
+    1976         -130.00  -30.00  -160.00
+    1970s total   -90.00  +10.00   -80.00
+    Total         -90.00  +10.00   -80.00
+
+    The figures moved $840.00 in all, and the largest move was $160.00.
+
+    """
+  with_tool(() => {
+    expect run_command("--unit 250 --group-by Decade --in-thousands", input: table)
+      == CommandResult { stdout }
+  })
+}
+
+test "a unit of less than a dollar gives every figure its cents" with scenarios {
+  table = "Class,Library,Arts\n2025,10.10,5.36\n2026,20.26,0.5\n"
+  stdout = """
+    Gifts in dollars, rounded to multiples of $0.25
+
+    Class  Library  Arts  Total
+    2025     10.00  5.50  15.50
+    2026     20.25  0.50  20.75
+    Total    30.25  6.00  36.25
+
+    How far each figure moved, in dollars (rounded minus exact)
+
+    Class  Library   Arts  Total
+    2025     -0.10  +0.14  +0.04
+    2026     -0.01   0.00  -0.01
+    Total    -0.11  +0.14  +0.03
+
+    The figures moved $0.58 in all, and the largest move was $0.14.
+
+    """
+  with_tool(() => {
+    expect run_command("-u 0.25 -", input: table) == CommandResult { stdout }
+  })
+}
+
+test "a spreadsheet's export may have blank rows, blank cells and spaces" with scenarios {
+  table =
+    "\u{feff}, \"Arts, Music\" ,Library\r\n,,\r\n1975, \"$1,240.50\" ,\r\n\r\n1990,330,2120\r\n"
+  stdout = """
+    Gifts in dollars, rounded to multiples of $100
+
+           Arts, Music  Library  Total
+    1975         1,300        0  1,300
+    1990           300    2,100  2,400
+    Total        1,600    2,100  3,700
+
+    How far each figure moved, in dollars (rounded minus exact)
+
+           Arts, Music  Library   Total
+    1975        +59.50     0.00  +59.50
+    1990        -30.00   -20.00  -50.00
+    Total       +29.50   -20.00   +9.50
+
+    The figures moved $278.00 in all, and the largest move was $59.50.
+
+    """
+  with_tool(() => {
+    expect run_command("--unit 100", input: table) == CommandResult { stdout }
+  })
+}
+
+test "only the first mistake in a table is reported" with scenarios {
+  with_tool(() => {
+    expect run_command("--unit 1000", input: "Class,Library\n1975,60.000\nTotal,lots\n")
+      == refused(1, `line 2: "60.000" under Library has more than two decimal places`)
+  })
+}
+
+test "a row that's too long is told that a comma needs quotes" with scenarios {
+  with_tool(() => {
+    expect run_command("--unit 1000", input: "Class,Library\n1975,12,400\n")
+      == refused(1, "line 2: expected 1 amount, but found 2 (an amount with a comma needs quotes)")
+  })
+}
+
+test "two columns can't both be the column of groups" with scenarios {
+  with_tool(() => {
+    table = "Decade,Class,Library,DECADE\n1970s,1975,1000,1970s\n"
+    expect run_command("--unit 1000 --group-by Decade", input: table)
+      == refused(1, `line 1: more than one column is headed "Decade"`)
   })
 }
 
