@@ -3,6 +3,7 @@ import cli
 import io
 import system
 import ./money { Unit }
+import ./names
 import ./report { Report, Scale }
 import ./sheet
 
@@ -71,7 +72,7 @@ fn run(options: Options) {
   }
 
   unit = read_unit(options.unit)
-  if options.group_by is some(heading) and sheet.is_blank(heading) {
+  if options.group_by is some(heading) and names.is_blank(heading) {
     fail Failure.bad_option("--group-by can't be blank")
   }
 

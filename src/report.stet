@@ -3,7 +3,8 @@ import ./figures { Figures }
 import ./grid { Grid }
 import ./layout
 import ./money { Cents, DecimalPlaces, Unit }
-import ./sheet { Sheet, is_same_name }
+import ./names { is_same_name, on_one_line }
+import ./sheet { Sheet }
 
 part proofs/report
 
@@ -241,19 +242,6 @@ fn label_of_class(sheet: Sheet, row: Int) -> Text {
   has_subtotal = sheet.groups.outline.subtotal_of[row] is not none
   if has_subtotal or is_same_name(class, group) { return on_one_line(class) }
   "{on_one_line(class)} ({on_one_line(group)})"
-}
-
-const line_breaks = ascii_set("\n\r")
-
-// Joins the lines of a name that was wrapped in the spreadsheet, with one space between them.
-fn on_one_line(name: Str) -> Text {
-  claim never panics
-  claim terminates
-  claim if not (name.has('\n') or name.has('\r')) { result == name }
-
-  if name.find_in(line_breaks) is none { return name }
-  lines = name.split_in(line_breaks).map(line => line.trim_chars(" "))
-  lines.filter(line => not line.is_empty()).join(" ")
 }
 
 fn summary_of(figures: Figures) -> Text {

@@ -5,6 +5,7 @@ import unicode
 import ./grid { Grid }
 import ./groups { Groups }
 import ./money { Cents }
+import ./names { Kind, ends_in_fund, is_name_of_totals, key_of, keys_of, mentions_totals }
 
 part proofs/sheet
 
@@ -21,7 +22,7 @@ pub type Sheet {
   claim @groups.outline.class_count() == @classes.size
   claim @group_names.size == if @group_column is none { 0 } else { @classes.size }
   claim if @group_column is none { @groups.are_separate() }
-  claim if @group_column is not none { @groups.are_by(@group_names.map(name => key_of(name))) }
+  claim if @group_column is not none { @groups.are_by(keys_of(@group_names)) }
 
 pub data Problem { line: Int?, message: Text }
 
@@ -30,13 +31,6 @@ Problem is Shown {
     if @line is some(line) { "line {line}: {@message}" } else { @message }
   }
 }
-
-type Kind = class | fund | group
-
-// A row or column of totals would be counted as more gifts. So a name is refused if it has one of
-// these words in it, or if it's one of the other names.
-const words_for_totals: List<Text> = ["total", "totals", "subtotal", "subtotals"]
-const other_names_of_totals: List<Text> = ["sum", "all classes", "all funds"]
 
 // A row that isn't blank, with the spaces around its cells removed.
 data Row { line: Int, cells: List<Text> } where cells.size > 0
@@ -85,14 +79,6 @@ spec fn could_be_class(cells: [List<u8>]) -> Bool {
     and every at in 1..cells.size { could_be_gift(cells[at]) }
 }
 
-spec fn mentions_totals(name: Str) -> Bool {
-  any word in words_in(key_of(name)) {
-    word == "total" or word == "totals" or word == "subtotal" or word == "subtotals"
-  }
-}
-
-spec fn ends_in_fund(name: Str) -> Bool { words_in(key_of(name)).last() == "fund" }
-
 // The sheet has all that's in these rows, in the same places, and nothing else.
 spec fn Sheet.is_from(self, rows: [List<List<u8>>]) -> Bool {
   rows.size == @classes.size + 1
@@ -139,8 +125,8 @@ pub fn read(text: Str, group_by: Str? = none) -> Sheet {
   claim if succeeds { (result.group_column is none) == (group_by is none) }
   claim if succeeds and group_by is some(heading) {
     is_headed(file_rows[0], result.group_column, heading)
-      and result.groups.are_by(result.group_names.map(name => key_of(name)))
-      and identical(result.groups, Groups.by(result.group_names.map(name => key_of(name))))
+      and result.groups.are_by(keys_of(result.group_names))
+      and identical(result.groups, Groups.by(keys_of(result.group_names)))
   }
 
   // No row is lost between two ditto marks, in any column.
@@ -227,7 +213,7 @@ pub fn read(text: Str, group_by: Str? = none) -> Sheet {
   groups = if group_column is none {
     Groups.separate(classes.size)
   } else {
-    Groups.by(group_names.map(name => key_of(name)))
+    Groups.by(keys_of(group_names))
   }
 
   Sheet { corner: header.cells[0], classes, funds, gifts, group_column, group_names, groups }
@@ -293,7 +279,7 @@ fn Row.column_headed(self, heading: Str) -> Int {
   claim if succeeds { is_headed(bytes_of(@cells), result, heading) }
 
   key = key_of(heading)
-  keys = @cells.map(cell => key_of(cell))
+  keys = keys_of(@cells)
   column = keys.find(key) else fail @problem("no column is headed \"{heading}\"")
   if keys[column + 1..].has(key) {
     fail @problem("more than one column is headed \"{heading}\"")
@@ -337,33 +323,6 @@ fn Row.looks_like_a_class(self) -> Bool {
   }
 
   @cells[0].bytes.any(byte => byte.is_digit())
-}
-
-// What a reader sees of a name: its words, without their case or any invisible characters.
-fn key_of(name: Str) -> Text {
-  var visible = ""
-  for char in name.chars {
-    if unicode.is_default_ignorable(char) { continue }
-    visible.push_char(if char.is_unsafe_to_print() { ' ' } else { char })
-  }
-
-  unicode.name_key(unicode.words(visible).join(" "))
-}
-
-pub fn is_blank(name: Str) -> Bool { key_of(name).is_empty() }
-
-pub fn is_same_name(a: Str, b: Str) -> Bool { key_of(a) == key_of(b) }
-
-// A name's words without its punctuation, such as a colon, a "($)" or a footnote's mark.
-fn words_in(key: Str) -> List<Str> {
-  parts = unicode.split_where(key, char => not (unicode.is_letter(char) or unicode.is_digit(char)))
-  parts.filter(word => not word.is_empty())
-}
-
-fn is_name_of_totals(kind: Kind, key: Str) -> Bool {
-  words = words_in(key)
-  if kind == :fund and words.last() == "fund" { return false }  // as in "Total Wellness Fund"
-  words.any(word => words_for_totals.has(word)) or other_names_of_totals.has(words.join(" "))
 }
 
 fn Row.check_name(self, kind: Kind, name: Str, edit seen: Set<Text>) {
