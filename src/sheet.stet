@@ -33,7 +33,19 @@ Problem is Shown {
 }
 
 // A row that isn't blank, with the spaces around its cells removed.
-data Row { line: Int, cells: List<Text> } where cells.size > 0
+data Row { line: Int, cells: List<Text> }
+
+// What the first row says about the rows below it.
+data Headings {
+  line: Int,
+  column_count: Int,  // including any column of groups
+  group_column: Int?,
+  corner: Text,
+  funds: List<Text>,
+}
+
+// What the rows below the headings hold.
+data Body { classes: List<Text>, group_names: List<Text>, gifts: Grid }
 
 // The rows of a CSV text that aren't blank, without the spaces around their cells.
 spec fn rows_in(text: [u8]) -> List<List<List<u8>>> {
@@ -125,7 +137,6 @@ pub fn read(text: Str, group_by: Str? = none) -> Sheet {
   claim if succeeds { (result.group_column is none) == (group_by is none) }
   claim if succeeds and group_by is some(heading) {
     is_headed(file_rows[0], result.group_column, heading)
-      and result.groups.are_by(keys_of(result.group_names))
       and identical(result.groups, Groups.by(keys_of(result.group_names)))
   }
 
@@ -149,74 +160,88 @@ pub fn read(text: Str, group_by: Str? = none) -> Sheet {
   }
 
   strict = without_spaces_around_quotes(text)
-  spec rows = rows_in(csv.without_bom(strict, true))
   var reader = csv.reader(strict, ',')
-  first_row = next_row(edit reader) else fail Problem { line: none, message: "the table is empty" }
-  column_count = first_row.cells.size
-  group_column: Int? = if group_by is some(heading) {
-    first_row.column_headed(heading)
-  } else {
-    none
-  }
-
-  if column_count < if group_column is none { 2 } else { 3 } {
-    fail first_row.problem("expected a heading and then the funds, with commas between")
-  }
-
-  header = first_row.without(group_column)
-  funds = header.cells[1..]
-  if header.looks_like_a_class() { fail header.problem("the first row has to name the funds") }
-
-  var fund_keys = Set<Text>()
-  for at, fund in funds {
-    invariant every earlier in 0..at {
-      not mentions_totals(funds[earlier]) or ends_in_fund(funds[earlier])
-    }
-
-    header.check_name(:fund, fund, edit fund_keys)
-  }
-
-  corner_key = key_of(header.cells[0])
-  var class_keys = Set<Text>(), classes = List<Text>(), amounts = List<List<Cents>>()
-  var group_names = List<Text>()
-  while next_row(edit reader) is some(whole_row) {
-    invariant amounts.size == classes.size, is_plain(reader)
-    invariant classes.size < rows.size, rows_in(reader.remaining()) == rows[classes.size + 1..]
-    invariant if keeps_rows_apart(reader.remaining()) {
-      keeps_rows_apart(csv.without_bom(strict, true))
-    }
-
-    // Each class so far is the one on its own row of the file.
-    invariant every at, class in classes {
-      is_class(ungrouped(rows[at + 1], group_column), class, amounts[at])
-    }
-
-    // So is each group's name.
-    invariant every at, group in group_names { has_cell(rows[at + 1], group_column, group) }
-    invariant group_names.size == if group_column is none { 0 } else { classes.size }
-    invariant every gifts in amounts {
-      gifts.size == funds.size and every gift in gifts { -(1 << 63) <= gift <= 1 << 63 }
-    }
-
-    invariant (classes.size + 1) * (funds.size + 1) + unread(reader) <= strict.size + 1
-
-    if group_column is some(column) { group_names.push(whole_row.group_name(column, column_count)) }
-    row = whole_row.without(group_column)
-    row.check_name(:class, row.cells[0], edit class_keys)
-    if key_of(row.cells[0]) == corner_key { fail row.problem("the row of headings appears again") }
-    classes.push(row.cells[0])
-    amounts.push(row.amounts(funds))
-  }
-
-  if classes.is_empty() { fail header.problem("there are no classes below the funds") }
-  gifts = Grid.of(funds.size, amounts) else panic("each row has an amount for each fund")
+  headings = read_headings(edit reader, group_by)
+  Body { classes, group_names, gifts } = read_body(edit reader, headings)
+  Headings { corner, funds, group_column, .. } = take headings
   groups = if group_column is none {
     Groups.separate(classes.size)
   } else {
     Groups.by(keys_of(group_names))
   }
 
-  Sheet { corner: header.cells[0], classes, funds, gifts, group_column, group_names, groups }
+  Sheet { corner, classes, funds, gifts, group_column, group_names, groups }
+}
+
+fn read_headings(edit reader: csv.Reader, group_by: Str?) -> Headings {
+  proved require is_plain(reader)
+  claim if succeeds and keeps_rows_apart(reader.remaining()) {
+    keeps_rows_apart((old reader).remaining())
+  }
+
+  var row = next_row(edit reader) else fail Problem { line: none, message: "the table is empty" }
+  column_count = row.cells.size
+  var group_column: Int? = none
+  if group_by is some(heading) {
+    column = row.column_headed(heading)
+    row.cells.remove(column)
+    group_column = column
+  }
+
+  if row.cells.size < 2 {
+    fail row.problem("expected a heading and then the funds, with commas between")
+  }
+
+  if row.looks_like_a_class() { fail row.problem("the first row has to name the funds") }
+  funds = row.cells[1..]
+  row.check_funds(funds)
+  Headings { line: row.line, column_count, group_column, corner: row.cells[0], funds }
+}
+
+fn read_body(edit reader: csv.Reader, headings: Headings) -> Body {
+  proved require is_plain(reader)
+  claim if succeeds { keeps_rows_apart((old reader).remaining()) }
+
+  spec rows = rows_in(reader.remaining())
+  (funds, group_column) = (headings.funds, headings.group_column)
+  corner_key = key_of(headings.corner)
+  var classes = List<Text>(), group_names = List<Text>(), amounts = List<List<Cents>>()
+  var class_keys = Set<Text>()
+  loop {
+    invariant amounts.size == classes.size, is_plain(reader)
+    invariant classes.size <= rows.size, rows_in(reader.remaining()) == rows[classes.size..]
+    invariant if keeps_rows_apart(reader.remaining()) { keeps_rows_apart((old reader).remaining()) }
+
+    // Each class so far is the one on its own row of the file.
+    invariant every at, class in classes {
+      is_class(ungrouped(rows[at], group_column), class, amounts[at])
+    }
+
+    // So is each group's name.
+    invariant every at, group in group_names { has_cell(rows[at], group_column, group) }
+    invariant group_names.size == if group_column is none { 0 } else { classes.size }
+    invariant every gifts in amounts {
+      gifts.size == funds.size and every gift in gifts { -(1 << 63) <= gift <= 1 << 63 }
+    }
+
+    invariant classes.size * (funds.size + 1) + unread(reader) <= unread(old reader)
+
+    var row = next_row(edit reader) else break
+    if group_column is some(column) {
+      group_names.push(row.remove_group(column, headings.column_count))
+    }
+
+    row.check_class(corner_key, edit class_keys)
+    classes.push(row.cells[0])
+    amounts.push(row.amounts(funds))
+  }
+
+  if classes.is_empty() {
+    fail Problem { line: headings.line, message: "there are no classes below the funds" }
+  }
+
+  gifts = Grid.of(funds.size, amounts) else panic("each row has an amount for each fund")
+  Body { classes, group_names, gifts }
 }
 
 fn next_row(edit reader: csv.Reader) -> Row? {
@@ -228,7 +253,7 @@ fn next_row(edit reader: csv.Reader) -> Row? {
   }
 
   claim if succeeds and result is some(row) {
-    row.cells.size + unread(reader) <= unread(old reader)
+    row.cells.size > 0 and row.cells.size + unread(reader) <= unread(old reader)
   }
 
   claim if succeeds { unread(reader) <= unread(old reader) }
@@ -275,6 +300,10 @@ fn is_between_dittos(cell: Str) -> Bool {
 
 fn Row.problem(self, message: Str) -> Problem { Problem { line: @line, message } }
 
+fn Row.repeated(self, kind: Kind, name: Str) -> Problem {
+  @problem("the {kind.name} \"{name}\" appears twice")
+}
+
 fn Row.column_headed(self, heading: Str) -> Int {
   claim if succeeds { is_headed(bytes_of(@cells), result, heading) }
 
@@ -288,34 +317,10 @@ fn Row.column_headed(self, heading: Str) -> Int {
   column
 }
 
-// Fails unless the row has a group, and another cell for its class.
-fn Row.group_name(self, column: Int, column_count: Int) -> Text {
-  claim if succeeds {
-    0 <= column < @cells.size and result == @cells[column] and @cells.size > 1
-  }
-
-  claim if succeeds { not mentions_totals(result) }
-
-  if @cells.get(column) is some(name) {
-    _ = @checked_key(:group, name)
-    if @cells.size > 1 { return name }
-  }
-
-  fail @problem("expected {column_count} cells, but found {@cells.size}")
-}
-
-fn Row.without(take self, column: Int?) -> Row {
-  proved require if column is some(at) { 0 <= at < @cells.size and @cells.size > 1 }
-  claim bytes_of(result.cells) == ungrouped(bytes_of((old self).cells), column)
-
-  var cells = take @cells
-  if column is some(at) { cells.remove(at) }
-  Row { line: @line, cells }
-}
-
 // Amounts alone don't show that the row of funds is missing, since funds may go by their account
 // numbers. But a class usually has a year in its name, and the heading above the classes doesn't.
 fn Row.looks_like_a_class(self) -> Bool {
+  proved require @cells.size > 0
   claim result == could_be_class(bytes_of(@cells))
 
   for cell in @cells[1..] {
@@ -325,12 +330,44 @@ fn Row.looks_like_a_class(self) -> Bool {
   @cells[0].bytes.any(byte => byte.is_digit())
 }
 
-fn Row.check_name(self, kind: Kind, name: Str, edit seen: Set<Text>) {
-  claim if succeeds and mentions_totals(name) { kind == :fund and ends_in_fund(name) }
-
-  if not seen.add(@checked_key(kind, name)) {
-    fail @problem("the {kind.name} \"{name}\" appears twice")
+fn Row.check_funds(self, funds: [Text]) {
+  claim if succeeds {
+    every fund in funds { not mentions_totals(fund) or ends_in_fund(fund) }
   }
+
+  var seen = Set<Text>()
+  for fund in funds {
+    if not seen.add(@checked_key(:fund, fund)) { fail @repeated(:fund, fund) }
+  }
+}
+
+// Takes the group's name out of the row. Fails unless there's one, and another cell for the class.
+fn Row.remove_group(edit self, column: Int, column_count: Int) -> Text {
+  claim if succeeds {
+    has_cell(bytes_of(old @cells), column, result) and @cells.size > 0
+  }
+
+  claim if succeeds { bytes_of(@cells) == ungrouped(bytes_of(old @cells), column) }
+  claim if succeeds { not mentions_totals(result) }
+
+  if @cells.get(column) is some(name) {
+    _ = @checked_key(:group, name)
+    if @cells.size > 1 { return @cells.remove(column) }
+  }
+
+  fail @problem("expected {column_count} cells, but found {@cells.size}")
+}
+
+// A class can't have the name of the heading above it, or of a class that's been seen.
+fn Row.check_class(self, corner_key: Str, edit seen: Set<Text>) {
+  proved require @cells.size > 0
+  claim if succeeds {
+    not mentions_totals(@cells[0]) and key_of(@cells[0]) != corner_key
+  }
+
+  key = @checked_key(:class, @cells[0])
+  if key == corner_key { fail @problem("the row of headings appears again") }
+  if not seen.add(key) { fail @repeated(:class, @cells[0]) }
 }
 
 fn Row.checked_key(self, kind: Kind, name: Str) -> Text {
@@ -346,6 +383,7 @@ fn Row.checked_key(self, kind: Kind, name: Str) -> Text {
 }
 
 fn Row.amounts(self, funds: [Text]) -> List<Cents> {
+  proved require @cells.size > 0
   claim if succeeds { is_class(bytes_of(@cells), @cells[0], result) }
   claim if succeeds { result.size == funds.size and @cells.size == funds.size + 1 }
   claim if succeeds {
