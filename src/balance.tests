@@ -1,10 +1,10 @@
-import ./grid { Grid }
+import ./helpers { grid_of }
 import ./lines { Lines }
 import ./money { Unit }
 import ./outline { Outline }
 
 fn moves_for(rows: List<List<Cents>>, unit: Unit) -> List<List<Cents>> {
-  exact = Grid.of(rows[0].size, rows) else panic("the rows are alike")
+  exact = grid_of(rows)
   lines = Lines(Outline.without_subtotals(exact.height - 1), exact.width)
   var moves = Moves.to_nearest(exact, lines, unit)
   _ = balance(edit moves)

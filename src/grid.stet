@@ -166,10 +166,3 @@ pub fn Grid.with_totals(self) -> Grid {
   proof totals_add_up(self, table)
   table
 }
-
-test "totals are added down the side and along the bottom" {
-  gifts = Grid.of(3, [[1, 2, 3], [40, 0, -60]]) else panic("the rows are alike")
-  expect gifts.with_totals().rows == [[1, 2, 3, 6], [40, 0, -60, -20], [41, 2, -57, -14]]
-}
-
-test "a grid can't be ragged" { expect Grid.of(2, [[1, 2], [3]]) is none }

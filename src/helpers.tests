@@ -1,10 +1,21 @@
-// Ways to write an amount, and characters to put in a name, for tests. They call none of the
-// program's code, nor std's formatting of decimals and commas.
+// What several modules' tests share: small grids, ways to write an amount, and characters to put in
+// a name.
 import unicode
+import ./grid { Grid }
+import ./money { Cents }
+
+// The height or width of a table that's small enough to try every rounding of.
+pub type Side = Int where 1 <= it <= 3
+
+pub fn grid_of(rows: List<List<Cents>>) -> Grid {
+  Grid.of(rows[0].size, rows) else panic("the rows are alike")
+}
 
 pub type Places = Int where 0 <= it <= 2
 pub type Padding = Int where 0 <= it <= 2
 
+// Amounts are written here with none of the program's code, nor std's formatting of decimals and
+// commas.
 pub data Style {
   has_dollar_sign: Bool = false,
   has_commas: Bool = true,

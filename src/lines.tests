@@ -1,3 +1,5 @@
+import ./helpers { grid_of }
+
 // Lines 0 to 2 are the classes, of which the first and last are a group, and line 3 is the Total
 // row. Lines 4 and 5 are the group's parts of the columns, and lines 6 and 7 are the whole columns.
 fn sample() -> Lines { Lines(Outline(1, [0, none, 0]), 2) }
@@ -29,7 +31,6 @@ test "each figure is found from its own two lines" {
 
 test "a subtotal that's too large leaves a surplus in its group, and a shortfall in its column" {
   subtotal = each(4, 5)
-  flows = Grid.of(2, [[1, -1], [20, -20], [3, -3], [subtotal, -4], [-24, 24]])
-    else panic("the rows are alike")
+  flows = grid_of([[1, -1], [20, -20], [3, -3], [subtotal, -4], [-24, 24]])
   expect sample().surpluses(flows) == [0, 0, 0, 0, subtotal - 4, 0, 4 - subtotal, 0]
 }

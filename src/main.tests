@@ -1,6 +1,6 @@
 // These tests run the real main on a simulated machine.
 import server/scenarios { CommandResult, run_command, start_command, write_file }
-import ./helpers { Style, as_thousands }
+import ./helpers { Side, Style, as_thousands }
 import ./models
 import ./money { Cents }
 
@@ -785,7 +785,6 @@ test "two columns can't both be the column of groups" with scenarios {
   })
 }
 
-type Side = Int where 1 <= it <= 3
 type Height = Int where 1 <= it <= 4
 
 data Gift { cents: Int, style: Style, is_padded: Bool }

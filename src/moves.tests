@@ -1,8 +1,9 @@
+import ./helpers { grid_of }
 import ./outline { Outline }
 
 // Lines 0 to 2 are the rows, and lines 3 to 5 are the columns.
 fn sample() -> Moves {
-  exact = Grid.of(3, [[6, 7, -13], [-6, 0, 6], [0, -7, 7]]) else panic("the rows are alike")
+  exact = grid_of([[6, 7, -13], [-6, 0, 6], [0, -7, 7]])
   Moves.to_nearest(exact, Lines(Outline.without_subtotals(2), 3), 10)
 }
 

@@ -1,6 +1,6 @@
-fn sample_gifts() -> Grid {
-  Grid.of(2, [[1, 2], [10, 20], [100, 200], [3, -4], [30, 0]]) else panic("the rows are alike")
-}
+import ./helpers { grid_of }
+
+fn sample_gifts() -> Grid { grid_of([[1, 2], [10, 20], [100, 200], [3, -4], [30, 0]]) }
 
 test "each subtotal counts its own classes, and the Total row counts each class once" {
   table = Outline(2, [0, 1, none, 0, 1]).with_totals(sample_gifts())

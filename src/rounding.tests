@@ -1,10 +1,10 @@
 import graph
 import random
+import ./helpers { Side, grid_of }
 import ./models { least_distance_of_all, model_distance, model_figures, model_nearest }
 
 fn round_with(gifts: List<List<Cents>>, outline: Outline, unit: Unit) -> List<List<Cents>> {
-  grid = Grid.of(gifts[0].size, gifts) else panic("the rows are alike")
-  round_table(outline.with_totals(grid), outline, unit).rows
+  round_table(outline.with_totals(grid_of(gifts)), outline, unit).rows
 }
 
 fn round_ungrouped(gifts: List<List<Cents>>, unit: Unit) -> List<List<Cents>> {
@@ -127,32 +127,62 @@ test "so are the ties in a larger table, whose routes are longer" {
   ]
 }
 
-test "every table of 2 by 3 remainders gets its closest rounding" {
-  unit = each(2, 3, 4)
-  sign = each(1, -1)
-  for code in 0..unit.pow(6) {
-    entries = List.filled_by(6, at => i128(sign * (code / unit.pow(at) % unit)))
-    expect checked_distance(entries, 3, unit) == least_distance_of_all(entries, 3, unit)
+// Ways to group four classes: together, apart, beside classes that are alone, and all in one.
+const groupings: List<List<List<Int>>> = [
+  [[0, 1], [2, 3]],
+  [[1, 2], [0, 3]],
+  [[0, 2]],
+  [[0, 1, 3]],
+  [[0, 1, 2, 3]],
+]
+
+fn check_closest(entries: [Cents], width: Int, unit: Unit, subtotals: [List<Int>] = []) {
+  expect checked_distance(entries, width, unit, subtotals)
+    == least_distance_of_all(entries, width, unit, subtotals)
+}
+
+// Tries every table of gifts that are less than the unit, and every table of such losses.
+fn check_all_remainders(height: Int, width: Int, unit: Unit, subtotals: [List<Int>] = []) {
+  for code in 0..unit.pow(height * width) {
+    for sign in [1, -1] {
+      entries = List.filled_by(height * width, at => i128(sign * (code / unit.pow(at) % unit)))
+      check_closest(entries, width, unit, subtotals)
+    }
   }
 }
 
-type Side = Int where 1 <= it <= 3
+test "every small table of remainders gets its closest rounding, grouped or not" {
+  for unit in [2, 3, 4] { check_all_remainders(2, 3, unit) }
+  for subtotals in groupings {
+    check_all_remainders(4, 2, 2, subtotals)
+    check_all_remainders(4, 1, 6, subtotals)
+  }
+}
 
-test "any amounts and any unit get the closest rounding" (
+test "any amounts and any unit get the closest rounding, grouped or not" (
   amounts: [Int; 9],
   height: Side,
   width: Side,
   unit: Unit,
 ) {
-  entries = amounts[..height * width].map(amount => i128(amount))
-  expect checked_distance(entries, width, unit) == least_distance_of_all(entries, width, unit)
+  entries = amounts.map(amount => i128(amount))
+  check_closest(entries[..height * width], width, unit)
+  for subtotals in groupings { check_closest(entries[..8], 2, unit, subtotals) }
 }
 
-test "the largest amounts and units don't overflow" {
+test "the largest amounts and units don't overflow, grouped or not" {
   (low, high) = (i128(Int.min_value()), i128(Int.max_value()))
-  entries: List<Cents> = [high, high - 1, high / 2, low, high / 3, high, high / 2, low / 3, high]
   unit = each(1, Int.max_value() / 5, Int.max_value())
-  expect checked_distance(entries, 3, unit) == least_distance_of_all(entries, 3, unit)
+  check_closest([high, high - 1, high / 2, low, high / 3, high, high / 2, low / 3, high], 3, unit)
+  for subtotals in groupings {
+    check_closest([high, low, high - 1, low / 3, high / 2, low, high, high / 3], 2, unit, subtotals)
+  }
+}
+
+test "three funds, whose routes are longer, get the closest rounding in groups" {
+  var rng = random.new(u64(each(0..12)))
+  (unit, subtotals) = (each(3, 1000), each(groupings))
+  check_closest(List.filled_by(12, _ => i128(rng.below(3 * unit) - unit)), 3, unit, subtotals)
 }
 
 test "larger tables move as little as the graph library says they can" {
@@ -164,48 +194,4 @@ test "larger tables move as little as the graph library says they can" {
   })
 
   expect checked_distance(entries, width, unit) == least_distance_by_library(entries, width, unit)
-}
-
-// Ways to group four classes: together, apart, beside classes that are alone, and all in one.
-const groupings: List<List<List<Int>>> = [
-  [[0, 1], [2, 3]],
-  [[1, 2], [0, 3]],
-  [[0, 2]],
-  [[0, 1, 3]],
-  [[0, 1, 2, 3]],
-]
-
-test "every table of 4 by 2 halves, and of 4 by 1 sixths, gets its closest rounding in groups" {
-  subtotals = each(groupings)
-  (width, unit) = each((2, 2), (1, 6))
-  sign = each(1, -1)
-  for code in 0..unit.pow(4 * width) {
-    entries = List.filled_by(4 * width, at => i128(sign * (code / unit.pow(at) % unit)))
-    expect checked_distance(entries, width, unit, subtotals)
-      == least_distance_of_all(entries, width, unit, subtotals)
-  }
-}
-
-test "any amounts and any unit get the closest rounding in groups" (amounts: [Int; 8], unit: Unit) {
-  entries = amounts.map(amount => i128(amount))
-  for subtotals in groupings {
-    expect checked_distance(entries, 2, unit, subtotals)
-      == least_distance_of_all(entries, 2, unit, subtotals)
-  }
-}
-
-test "the largest amounts and units don't overflow in groups" {
-  (low, high) = (i128(Int.min_value()), i128(Int.max_value()))
-  entries: List<Cents> = [high, low, high - 1, low / 3, high / 2, low, high, high / 3]
-  (unit, subtotals) = (each(1, Int.max_value() / 5, Int.max_value()), each(groupings))
-  expect checked_distance(entries, 2, unit, subtotals)
-    == least_distance_of_all(entries, 2, unit, subtotals)
-}
-
-test "three funds, whose routes are longer, get the closest rounding in groups" {
-  var rng = random.new(u64(each(0..12)))
-  (unit, subtotals) = (each(3, 1000), each(groupings))
-  entries = List.filled_by(12, _ => i128(rng.below(3 * unit) - unit))
-  expect checked_distance(entries, 3, unit, subtotals)
-    == least_distance_of_all(entries, 3, unit, subtotals)
 }
