@@ -3,10 +3,10 @@
 //
 // This is a minimum-cost flow, found by successive shortest paths. It starts from each figure's
 // nearest multiple, and then carries one unit of surplus at a time to a line with a shortfall.
-import ./grid
 import ./lines
 import ./money { Cents }
 import ./moves { Moves, passed_a_unit }
+import ./proofs/sums
 import ./search { Search }
 
 part proofs/balance

@@ -1,5 +1,6 @@
 // A rectangle of amounts, and its totals.
 import ./money { Cents }
+import ./proofs/sums
 
 part proofs/grid
 
@@ -119,7 +120,7 @@ pub fn Grid.row_sums(self) -> List<Cents> {
   prove every row in @rows {
     every count in 0..=row.size { -(count << 63) <= row[..count].sum() <= count << 63 }
   } by {
-    partial_sums_are_bounded(row, amount => amount, 1 << 63)
+    sums.partial_sums_are_bounded(row, amount => amount, 1 << 63)
   }
 
   @rows.map(row => row.sum())
@@ -133,7 +134,7 @@ pub fn Grid.column_sums(self) -> List<Cents> {
     every column in 0..@width { result[column] == @sum_down(column, @height) }
 
   List.filled_by(@width, column => {
-    proof partial_sums_are_bounded(@rows, row => row.get(column) else 0, 1 << 63)
+    proof sums.partial_sums_are_bounded(@rows, row => row.get(column) else 0, 1 << 63)
     @rows.sum(row => row[column])
   })
 }
@@ -152,7 +153,7 @@ pub fn Grid.with_totals(self) -> Grid {
 
   across = @row_sums()
   down = @column_sums()
-  proof partial_sums_are_bounded(across, sum => sum, @width << 63)
+  proof sums.partial_sums_are_bounded(across, sum => sum, @width << 63)
   prove every count in 0..=@height { count * (@width << 63) <= 1 << 112 }
   grand_total = across.sum()
   table = Grid.filled_by(@height + 1, @width + 1, (row, column) => {

@@ -12,8 +12,9 @@
 import ./grid { Grid }
 import ./money { Cents }
 import ./outline { Outline }
+import ./proofs/sums
 
-part proofs/lines, proofs/sums
+part proofs/lines, proofs/network
 
 pub type Lines { pub readonly outline: Outline, pub readonly width: Size }
   claim @width > 0, (@outline.total_row() + 1) * @width <= 1 << 50

@@ -7,6 +7,7 @@
 import ./grid { Grid }
 import ./lines { Flow, Lines }
 import ./money { Cents, Unit }
+import ./proofs/sums
 
 part proofs/moves
 

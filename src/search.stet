@@ -3,10 +3,10 @@
 //
 // That algorithm can't take negative costs, and a flip that undoes an earlier one has one. So each
 // line has a price, and costs are counted net of the difference in price.
-import ./grid
 import ./lines
 import ./money { Cents }
 import ./moves { Moves, grand_total_is_pinned }
+import ./proofs/sums { if_last }
 import ./queue { Entry, Queue }
 
 part proofs/search

@@ -12,7 +12,7 @@ proof fn no_surplus_means_no_shortfall(moves: Moves) {
     line => -moves.lines.surplus(moves.grid, line),
     (_, _) => 0,
   )
-  grid.no_term_is_negative(moves.surpluses.size, line => -moves.lines.surplus(moves.grid, line))
+  sums.no_term_is_negative(moves.surpluses.size, line => -moves.lines.surplus(moves.grid, line))
 }
 
 // The flips on the route to `end` can be made, and have no net cost. It's simpler to say so of

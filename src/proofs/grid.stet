@@ -38,20 +38,3 @@ proof fn totals_add_up(gifts: Grid, table: Grid) {
   prove table.sum_across(height, width)
     == range_list(0, width).sum(column => gifts.sum_down(column, height))
 }
-
-pub proof fn no_term_is_negative(count: Int, term: fn(Int) -> Int) {
-  require every at in 0..count { term(at) >= 0 }
-  claim range_list(0, count).sum(term) >= 0
-  claim every at in 0..count { term(at) <= range_list(0, count).sum(term) }
-  decreases count
-
-  if count > 0 { no_term_is_negative(count - 1, term) }
-}
-
-// A sum overflows if any of its running totals does.
-pub proof fn partial_sums_are_bounded<T: Exact>(items: [T], term: fn(T) -> Int, limit: Int) {
-  require every item in items { -limit <= term(item) <= limit }
-  claim every count in 0..=items.size {
-    -count * limit <= items[..count].sum(term) <= count * limit
-  }
-}

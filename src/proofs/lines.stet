@@ -133,14 +133,6 @@ pub proof fn surplus_is_bounded(lines: Lines, flows: Grid, line: Int) {
   )
 }
 
-pub proof fn sum_of_one_term(count: Int, at: Int, term: fn(Int) -> Int) {
-  require every other in 0..count { other == at or term(other) == 0 }
-  claim range_list(0, count).sum(term) == if 0 <= at < count { term(at) } else { 0 }
-  decreases count
-
-  if count > 0 { sum_of_one_term(count - 1, at, term) }
-}
-
 // Give each line a weight. Then weighing the lines' surpluses comes to the same as weighing each
 // figure by the difference between its two lines.
 pub proof fn weigh_by_lines_or_figures(
@@ -222,7 +214,7 @@ proof fn weigh_a_row(
       line => weight(line) * lines.share(line, row, column, flows.at(row, column))
     )
   } by {
-    sum_of_two_terms(
+    sums.sum_of_two_terms(
       lines.count(),
       lines.source_of(row, column),
       lines.target_of(row, column),
@@ -237,17 +229,4 @@ proof fn weigh_a_row(
     line => weight(line) * lines.surplus_across(flows, line, row, lines.width),
     weighed,
   )
-}
-
-proof fn sum_of_two_terms(count: Int, first: Int, second: Int, term: fn(Int) -> Int) {
-  require 0 <= first < second < count
-  require every other in 0..count { other == first or other == second or term(other) == 0 }
-  claim range_list(0, count).sum(term) == term(first) + term(second)
-  decreases count
-
-  if count - 1 == second {
-    sum_of_one_term(second, first, term)
-  } else {
-    sum_of_two_terms(count - 1, first, second, term)
-  }
 }

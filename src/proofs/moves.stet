@@ -1,13 +1,5 @@
 part of moves
 
-proof fn sum_of_multiples(count: Int, term: fn(Int) -> Int, unit: Int) {
-  require unit > 0, every at in 0..count { term(at) % unit == 0 }
-  claim range_list(0, count).sum(term) % unit == 0
-  decreases count
-
-  if count > 0 { sum_of_multiples(count - 1, term, unit) }
-}
-
 // A line's exact figures add up, so its moves have the same surplus as its rounded figures.
 proof fn surpluses_are_multiples(network: Lines, moves: Grid, exact: Grid, unit: Unit) {
   require network.add_up(exact), exact.has_room(), are_to_neighbors(moves, exact, unit)
@@ -17,14 +9,14 @@ proof fn surpluses_are_multiples(network: Lines, moves: Grid, exact: Grid, unit:
     prove every row in 0..exact.height {
       network.surplus_across(rounded, line, row, exact.width) % unit == 0
     } by {
-      sum_of_multiples(
+      sums.sum_of_multiples(
         exact.width,
         column => network.share(line, row, column, rounded.at(row, column)),
         unit,
       )
     }
 
-    sum_of_multiples(
+    sums.sum_of_multiples(
       exact.height,
       row => network.surplus_across(rounded, line, row, exact.width),
       unit,

@@ -156,14 +156,14 @@ proof fn closed_set_has_no_surplus(moves: Moves, is_inside: [Bool]) {
   prove every row in 0..height {
     columns.sum(column => leaving(moves, is_inside, row, column)) <= if_last(row, height, slack)
   } by {
-    sum_within_slack(
+    sums.sum_within_slack(
       width,
       if_last(row, height, slack),
       column => leaving(moves, is_inside, row, column),
     )
   }
 
-  sum_within_slack(
+  sums.sum_within_slack(
     height,
     slack,
     row => columns.sum(column => leaving(moves, is_inside, row, column)),
@@ -175,7 +175,7 @@ proof fn closed_set_has_no_surplus(moves: Moves, is_inside: [Bool]) {
     line => counted(is_inside, line, moves.lines.surplus(moves.grid, line)),
     (row, column) => leaving(moves, is_inside, row, column),
   )
-  grid.no_term_is_negative(
+  sums.no_term_is_negative(
     is_inside.size,
     line => counted(is_inside, line, moves.lines.surplus(moves.grid, line)),
   )
@@ -188,15 +188,6 @@ proof fn closed_set_has_no_surplus(moves: Moves, is_inside: [Bool]) {
 spec fn leaving(moves: Moves, is_inside: [Bool], row: Int, column: Int) -> Int {
   counted(is_inside, moves.lines.source_of(row, column), moves.grid.at(row, column))
     - counted(is_inside, moves.lines.target_of(row, column), moves.grid.at(row, column))
-}
-
-spec fn if_last(at: Int, count: Int, amount: Int) -> Int {
-  if at == count - 1 { amount } else { 0 }
-}
-
-proof fn sum_within_slack(count: Int, slack: Int, term: fn(Int) -> Int) {
-  require slack >= 0, every at in 0..count { term(at) <= if_last(at, count, slack) }
-  claim range_list(0, count).sum(term) <= slack
 }
 
 spec fn counted(is_inside: [Bool], line: Int, amount: Int) -> Int {
