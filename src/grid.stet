@@ -1,8 +1,6 @@
-// A rectangle of amounts, and its totals.
+// A rectangle of amounts. It takes an Outline to say which of its rows are totals.
 import ./money { Cents }
 import ./proofs/sums
-
-part proofs/grid
 
 pub type Grid {
   pub readonly height: Size,
@@ -26,25 +24,6 @@ pub spec fn Grid.sum_across(self, row: Int, count: Int) -> Int {
 // The sum of the first `count` amounts in a column.
 pub spec fn Grid.sum_down(self, column: Int, count: Int) -> Int {
   range_list(0, count).sum(row => @at(row, column))
-}
-
-// Each row and column ends in its total. That includes the last row and the last column, so both
-// sets of totals add up to the grand total.
-pub spec fn Grid.adds_up(self) -> Bool {
-  @height > 0
-    and @width > 0
-    and (every row in 0..@height { @sum_across(row, @width - 1) == @at(row, @width - 1) })
-    and (every column in 0..@width { @sum_down(column, @height - 1) == @at(@height - 1, column) })
-}
-
-// It's `gifts`, with a row and a column more for their totals.
-pub spec fn Grid.is_with_totals(self, gifts: Grid) -> Bool {
-  @height == gifts.height + 1
-    and @width == gifts.width + 1
-    and @adds_up()
-    and every row in 0..gifts.height {
-      every column in 0..gifts.width { @at(row, column) == gifts.at(row, column) }
-    }
 }
 
 pub spec fn Grid.is_within(self, limit: Int) -> Bool {
@@ -111,7 +90,7 @@ pub fn Grid.plus(self, other: Grid) -> Grid {
   Grid.filled_by(@height, @width, (row, column) => @rows[row][column] + other.rows[row][column])
 }
 
-pub fn Grid.row_sums(self) -> List<Cents> {
+fn Grid.row_sums(self) -> List<Cents> {
   proved require @is_within(1 << 63)
   claim never panics
   claim every sum in result { -(@width << 63) <= sum <= @width << 63 }
@@ -126,44 +105,21 @@ pub fn Grid.row_sums(self) -> List<Cents> {
   @rows.map(row => row.sum())
 }
 
-pub fn Grid.column_sums(self) -> List<Cents> {
-  proved require @is_within(1 << 63), @width <= 1 << 48
-  claim never panics
-  claim every sum in result { -(@height << 63) <= sum <= @height << 63 }
-  claim result.size == @width,
-    every column in 0..@width { result[column] == @sum_down(column, @height) }
-
-  List.filled_by(@width, column => {
-    proof sums.partial_sums_are_bounded(@rows, row => row.get(column) else 0, 1 << 63)
-    @rows.sum(row => row[column])
-  })
-}
-
-// Adds a last column of row totals and a last row of column totals, which meet in the grand total.
-pub fn Grid.with_totals(self) -> Grid {
+// Adds a last column, which has each row's sum.
+pub fn Grid.with_row_sums(self) -> Grid {
   proved require @fits_in_a_file()
   claim never panics
   claim terminates
-  claim result.has_room()
+  claim result.height == @height, result.width == @width + 1
+  claim result.is_within(@width << 63)
   claim every row in 0..@height {
-    every column in 0..=@width { result.at(row, column).abs() <= @width << 63 }
+    every column in 0..@width { result.at(row, column) == @at(row, column) }
   }
 
-  claim result.is_with_totals(self)
+  claim every row in 0..@height { result.sum_across(row, @width) == result.at(row, @width) }
 
   across = @row_sums()
-  down = @column_sums()
-  proof sums.partial_sums_are_bounded(across, sum => sum, @width << 63)
-  prove every count in 0..=@height { count * (@width << 63) <= 1 << 112 }
-  grand_total = across.sum()
-  table = Grid.filled_by(@height + 1, @width + 1, (row, column) => {
-    if row < @height {
-      if column < @width { @rows[row][column] } else { across[row] }
-    } else {
-      if column < @width { down[column] } else { grand_total }
-    }
+  Grid.filled_by(@height, @width + 1, (row, column) => {
+    if column < @width { @rows[row][column] } else { across[row] }
   })
-
-  proof totals_add_up(self, table)
-  table
 }

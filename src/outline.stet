@@ -1,4 +1,4 @@
-// Which classes each subtotal counts.
+// Which classes each subtotal counts, and so what it is for a table to add up.
 //
 // A table here has the classes first, in the file's order, then the subtotals, and the Total row
 // last. Only the report puts each subtotal below its own classes.
@@ -78,46 +78,45 @@ pub fn Outline.with_totals(self, gifts: Grid) -> Grid {
   claim result.has_room()
   claim @is_with_totals(result, gifts)
 
-  classes = gifts.height
-  plain = gifts.with_totals()
-  prove classes * ((plain.width - 1) << 63) <= 1 << 112, (@total_row() + 1) * plain.width <= 1 << 50
-  subtotals = List.filled_by(plain.width, column => @subtotals_in(plain, column))
-  table = Grid.filled_by(@total_row() + 1, plain.width, (row, column) => {
-    if classes <= row < @total_row() {
-      subtotals[column][row - classes]
-    } else {
-      plain.rows[min(row, classes)][column]
-    }
+  (classes, width) = (gifts.height, gifts.width + 1)
+  prove classes * ((width - 1) << 63) <= 1 << 112, (@total_row() + 1) * width <= 1 << 50
+  class_rows = gifts.with_row_sums()
+  below = List.filled_by(width, column => @sums_below(class_rows, column))
+  table = Grid.filled_by(@total_row() + 1, width, (row, column) => {
+    if row < classes { class_rows.rows[row][column] } else { below[column][row - classes] }
   })
 
-  prove plain.is_within(1 << 120)
-  prove every column in 0..plain.width {
-    every subtotal in 0..@subtotal_count { -(1 << 112) <= subtotals[column][subtotal] <= 1 << 112 }
-  }
-
-  proof subtotals_add_up(self, plain, table)
+  proof sums_below_add_up(self, class_rows, table)
   table
 }
 
-fn Outline.subtotals_in(self, table: Grid, column: Int) -> List<Cents> {
-  spec limit = (table.width - 1) << 63
-  proved require table.height > @class_count(), 0 <= column < table.width
-  proved require @class_count() * limit <= 1 << 112
-  proved require every class in 0..@class_count() { table.at(class, column).abs() <= limit }
+// What goes below the classes in a column: its subtotals, and then its total.
+fn Outline.sums_below(self, class_rows: Grid, column: Int) -> List<Cents> {
+  spec limit = (class_rows.width - 1) << 63
+  proved require class_rows.height == @class_count(), 0 <= column < class_rows.width
+  proved require class_rows.is_within(limit), @class_count() * limit <= 1 << 112
   claim never panics
-  claim result.size == @subtotal_count,
-    every subtotal, sum in result {
-      sum == @group_sum(table, subtotal, column, @class_count()) and -(1 << 112) <= sum <= 1 << 112
+  claim result.size == @subtotal_count + 1,
+    every subtotal in 0..@subtotal_count {
+      result[subtotal] == @group_sum(class_rows, subtotal, column, @class_count())
     }
 
-  var sums = List.filled<Cents>(@subtotal_count, 0)
+  claim result[@subtotal_count] == class_rows.sum_down(column, @class_count())
+  claim every sum in result { -(1 << 112) <= sum <= 1 << 112 }
+
+  var sums = List.filled<Cents>(@subtotal_count + 1, 0)
   for class, item in @subtotal_of {
-    invariant sums.size == @subtotal_count,
-      every subtotal, sum in sums {
-        sum == @group_sum(table, subtotal, column, class) and -class * limit <= sum <= class * limit
+    invariant sums.size == @subtotal_count + 1,
+      every subtotal in 0..@subtotal_count {
+        sums[subtotal] == @group_sum(class_rows, subtotal, column, class)
       }
 
-    if item is some(subtotal) { sums[subtotal] += table.rows[class][column] }
+    invariant sums[@subtotal_count] == class_rows.sum_down(column, class)
+    invariant every sum in sums { -class * limit <= sum <= class * limit }
+
+    amount = class_rows.rows[class][column]
+    if item is some(subtotal) { sums[subtotal] += amount }
+    sums[@subtotal_count] += amount
   }
 
   sums
