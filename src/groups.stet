@@ -55,6 +55,10 @@ pub fn Groups.by(keys: [Text]) -> Groups {
   claim never panics
   claim terminates
   claim result.are_by(keys)
+
+  // `are_by` leaves the subtotals' numbers open, and those may settle a tie between roundings. So
+  // this repeats the body, to promise that the numbers too depend only on where each key first
+  // appears. That's why `renaming_changes_nothing` holds.
   claim identical(result, Groups.from_firsts(first_appearances(keys)))
 
   firsts = first_appearances(keys)

@@ -200,12 +200,14 @@ pub fn as_change(amount: Cents) -> Text {
   if amount > 0 { "+{with_cents(amount)}" } else { with_cents(amount) }
 }
 
-// Writes an amount's sign, and how many whole times `unit` goes into it.
-fn sign_and_whole(amount: Cents, unit: Unit) -> Text {
-  require unit >= 100
-  claim never panics
-  claim result == whole_text(amount, unit), result.size <= 60
+// How many cents a printed 1 stands for, which is a dollar's or a thousand dollars'.
+type Denomination = Int where it >= 100
 
-  whole = "{(amount / unit).abs()}".with_commas()
+// Writes an amount's sign, and how many whole times `denomination` goes into it.
+fn sign_and_whole(amount: Cents, denomination: Denomination) -> Text {
+  claim never panics
+  claim result == whole_text(amount, denomination), result.size <= 60
+
+  whole = "{(amount / denomination).abs()}".with_commas()
   if amount < 0 { "-{whole}" } else { whole }
 }

@@ -78,10 +78,12 @@ pub spec fn Moves.flow(self, from: Int, to: Int) -> Int {
   @lines.flow(@grid, from, to)
 }
 
-// Whether the two lines are the last row and the last column, in either order.
+// Whether the two lines are the Total row's and the Total column's, in either order. They cross at
+// the grand total.
 pub fn Moves.is_pinned(self, from: Int, to: Int) -> Bool {
-  (last_row, last_column) = (@lines.outline.class_count(), @line_count() - 1)
-  (from == last_row and to == last_column) or (from == last_column and to == last_row)
+  (total_row_line, total_column_line) = (@lines.outline.class_count(), @line_count() - 1)
+  (from == total_row_line and to == total_column_line)
+    or (from == total_column_line and to == total_row_line)
 }
 
 // Rounds the figure where two lines cross the other way, which passes one unit of surplus from the

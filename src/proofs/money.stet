@@ -10,8 +10,8 @@ proof fn replacing_commas_drops_them(text: [u8]) {
   }
 }
 
-spec fn whole_text(amount: Int, unit: Unit) -> [u8] {
-  (if amount < 0 { "-".bytes } else { [] }) + decimal_with_commas(amount.abs() / unit)
+spec fn whole_text(amount: Int, denomination: Denomination) -> [u8] {
+  (if amount < 0 { "-".bytes } else { [] }) + decimal_with_commas(amount.abs() / denomination)
 }
 
 proof fn written_amounts_read_back(amount: Int) {
