@@ -8,13 +8,14 @@ set -eu
 for kind in small halves; do
   for classes in 3000 120 12; do
     for group_count in 1 $(((classes + 9) / 10)) $((classes / 2)) $((classes * 2 / 3)); do
-      try_table "$classes" $((12000 / classes)) "$kind" "$group_count"
+      try_table "$classes" $((12000 / classes)) "$kind" --groups "$group_count"
     done
   done
 done
 
-try_table 12000 1 small 6000
+try_table 12000 1 small --groups 6000
 
 # A table of a real report's size has to take under a second.
-cpu_seconds=1
-for kind in small varied sparse halves; do try_table 150 30 "$kind" 15; done
+for kind in small varied sparse halves; do
+  try_table 150 30 "$kind" --groups 15 --cpu-seconds 1
+done

@@ -3,9 +3,7 @@
 set -eu
 . "$(dirname "$0")/tables.sh"
 
-scale=1000
-try_table 100 1000 varied
+try_table 100 1000 varied --in-thousands
 
 # A table of a real report's size has to take under a second.
-cpu_seconds=1
-try_table 150 30 varied 15
+try_table 150 30 varied --groups 15 --in-thousands --cpu-seconds 1

@@ -22,25 +22,40 @@ make_table() {
   }'
 }
 
-# The slowest table here needs about a tenth of this.
-cpu_seconds=20
-
-# Set this to 1000 to print the tables in thousands.
-scale=1
-
-round_gifts() (
-  ulimit -t "$cpu_seconds"
-  "$PROGRAM" --unit 1000 $option gifts.csv
+# Runs the program with the arguments after $1, and stops it after $1 seconds of CPU time.
+round_within() (
+  ulimit -t "$1"
+  shift
+  "$PROGRAM" "$@"
 )
 
-try_table() {
-  groups=${4:-0}
-  if [ "$groups" = 0 ]; then option=; else option="--group-by Group"; fi
-  if [ "$scale" = 1000 ]; then option="$option --in-thousands"; fi
-  echo "$1 classes by $2 funds, $3, in $groups groups, at a scale of $scale"
-  make_table "$1" "$2" "$3" "$groups" > gifts.csv
-  round_gifts > report || { echo "it failed, or took over $cpu_seconds seconds"; exit 1; }
-  awk -v funds="$2" -v unit=100000 -v scale="$scale" -f "$(dirname "$0")/check_report.awk" \
+# try_table CLASSES FUNDS KIND [--groups COUNT] [--in-thousands] [--cpu-seconds LIMIT]
+#
+# It runs in a subshell, so that no call's settings reach the next.
+try_table() (
+  echo "try_table $*"
+  classes=$1 funds=$2 kind=$3
+  shift 3
+  groups=0 scale=1 options="--unit 1000"
+  cpu_seconds=20  # The slowest table that's tried needs about a tenth of this.
+  while [ $# -gt 0 ]; do
+    case $1 in
+      --groups) groups=$2 options="$options --group-by Group"; shift 2 ;;
+      --in-thousands) scale=1000 options="$options --in-thousands"; shift ;;
+      --cpu-seconds) cpu_seconds=$2; shift 2 ;;
+      *) echo "try_table has no option $1"; exit 1 ;;
+    esac
+  done
+
+  make_table "$classes" "$funds" "$kind" "$groups" > gifts.csv
+  if ! round_within "$cpu_seconds" $options gifts.csv > report; then
+    echo "it failed, or took over $cpu_seconds seconds"
+    exit 1
+  fi
+
+  awk -v funds="$funds" -v unit=100000 -v scale="$scale" -f "$(dirname "$0")/check_report.awk" \
     gifts.csv report
-  round_gifts | cmp - report  # A second run gives the same answer.
-}
+
+  # A second run gives the same answer.
+  round_within "$cpu_seconds" $options gifts.csv | cmp - report
+)
