@@ -38,6 +38,8 @@
 - A table needs at least one class and one fund. Spaces around a cell are ignored, and a row is
   skipped if every cell is blank, including its group. Outside a cell's quotes, only plain spaces
   and tabs are allowed.
+- With `--group-by`, exactly one column has to have the heading, and a blank one is a bad option.
+  Once that column is taken out, the rest of the table is read and checked like any other.
 - Each row needs a cell for every heading. A row that ends before its group or its class is told how
   many cells it needs. Any other row of the wrong length is told how many amounts it needs.
 - An amount that may mean something else is refused: `12,50`, `60.000`, `1.23E+11` or `(40)`.
@@ -66,5 +68,8 @@
   whose rounded figures are all whole thousands has none, whatever the unit.
 - In both tables, each run of line feeds and carriage returns in a name is printed as one space,
   together with any plain spaces beside it. Any other control character, even a tab, is printed as
-  U+FFFD, and a direction mark is left out. So the Arabic mark U+061C doesn't make a name count as
-  right-to-left.
+  U+FFFD, and a direction mark is left out.
+- For rule 13, both tables have a left-to-right mark (U+200E) just before and just after each whole
+  heading or label that's printed with a character in U+0590–08FF, FB1D–FDFF, FE70–FEFC, 10800–10FFF
+  or 1E800–1EFFF. The Arabic mark U+061C is left out first, so it doesn't count. The marks take no
+  width, and the padding goes outside them.
