@@ -228,6 +228,14 @@ test "a name runs over several rows just if it has a line break, and a comma at 
   }
 }
 
+// README.md gives this among the limits on reading.
+test "two stray quotes that touch text make the rows between into one cell" {
+  sheet = read("Decade,Class,A\n\"1970s,1975,10\n1970s\",1976,20\n1980s,1980,40\n", "Decade")
+  expect sheet.group_names == ["1970s,1975,10\n1970s", "1980s"]
+  expect sheet.classes == ["1976", "1980"]
+  expect sheet.gifts.rows == [[2000], [4000]]
+}
+
 test "a quote that runs over rows is its row's first mistake, but comes after an earlier row's" {
   cell = quoted(",\n")
   row = each(",1976,{cell}", "Total,,{cell}", "70s,1975,{cell}", "{cell}", "70s,1976,lots,{cell}")
